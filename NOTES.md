@@ -1,0 +1,19 @@
+# Notes
+
+## Open questions about the spec
+- **Should a small, unfinished swing at either end of the track count?** We decided that it
+  doesn't, since it can't be told from a wobble. So climb minus descent can differ a little from
+  the last sample minus the first, even on a circular walk.
+- **Is jitter right on top of a real peak a wobble?** We take a peak to be its highest sample, and
+  a valley its lowest, as hysteresis does. Nothing is smoothed, so one high reading on a summit
+  raises that summit.
+
+## Rules that must always hold
+1. Walking a track the other way swaps its climb and its descent exactly, and gives the same peaks
+   and valleys in the opposite order.
+2. A wobble smaller than the threshold never adds to a total.
+3. A hill at least as high as the threshold counts in full, however tiny its steps are.
+4. A change of direction counts exactly when the track has moved back from a high or a low point
+   by at least the threshold.
+5. The totals are exactly the rises and the falls between the peaks and valleys that are listed.
+6. A log with a line that can't be read gives an error, and never a figure.
