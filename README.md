@@ -1,0 +1,3 @@
+# ascent
+
+Totals the climb and descent in a log of noisy elevations, ignoring small wobbles.
