@@ -1,0 +1,29 @@
+fn read_lines(lines: [Str]) -> List<Int> {
+  var track = Track.new()
+  for line in lines { track.add_line(line) }
+  track.samples
+}
+
+test "signs, padding and blank lines are accepted" {
+  expect read_lines(["12", "", "  -3\t", " ", "+4", "007"]) == [12, -3, 4, 7]
+}
+
+test "any elevations read back as they were written" (elevations: List<Int>) {
+  var track = Track.new()
+  for elevation in elevations { track.add_line("{elevation}") }
+  expect track.samples == elevations
+}
+
+test "anything but one whole number is refused, and blank lines count toward its line number" {
+  line =
+    each("1.5", "12m", "1 200", "1,200", "1e3", "0x10", "-", "--1", "1_000", "1\r2", "elevation")
+  expect read_lines(["1", "", line]) fails BadLine { line_number: 3, problem: :not_a_number }
+}
+
+test "bytes that aren't text are refused" { expect parse_line(['1', 0xff]) fails :not_a_number }
+
+test "a number is refused only once it's past 64 bits" {
+  expect read_lines(["9223372036854775807", "-9223372036854775808"])
+    == [Int.max_value(), Int.min_value()]
+  expect parse_line(each("9223372036854775808", "-9223372036854775809")) fails :too_large
+}
