@@ -17,3 +17,8 @@
    by at least the threshold.
 5. The totals are exactly the rises and the falls between the peaks and valleys that are listed.
 6. A log with a line that can't be read gives an error, and never a figure.
+
+## Other rules
+- Reading stops at the first bad line, so only that one is reported.
+- A number may have a plus sign, leading zeros, and spaces or tabs around it. Lines may end in CR LF,
+  and a byte-order mark at the start is ignored.
