@@ -1,10 +1,14 @@
 // Totals a track's climb and descent.
+import ./hysteresis { are_turns_of }
+import ./symmetry { are_mirrors }
 import ./turns { Threshold, Turn }
 
 // The totals are wide enough for any track of any elevations.
 pub data Summary { climb: i128, descent: i128, turns: List<Turn> }
 
 pub fn measure(samples: [Int], threshold: Threshold) -> Summary {
+  claim are_turns_of(samples, threshold, result.turns)
+
   found = turns.find(samples, threshold)
   var climb: i128 = 0, descent: i128 = 0
   for at in 1..found.size {
@@ -13,4 +17,12 @@ pub fn measure(samples: [Int], threshold: Threshold) -> Summary {
   }
 
   Summary { climb, descent, turns: found }
+}
+
+pub proof fn the_way_back_is_a_mirror_image(samples: [Int], threshold: Threshold) {
+  out = measure(samples, threshold)
+  back = measure(samples.reversed(), threshold)
+  claim are_mirrors(samples.size, out.turns, back.turns)
+
+  symmetry.reversal_mirrors_turns(samples, threshold, out.turns, back.turns)
 }
