@@ -2,7 +2,7 @@
 type SmallElevation = Int where -6 <= it <= 6
 type SmallThreshold = Int where 1 <= it <= 8
 
-fn totals(samples: [Int], threshold: Threshold) -> (i128, i128) {
+fn climb_and_descent(samples: [Int], threshold: Threshold) -> (i128, i128) {
   summary = measure(samples, threshold)
   (summary.climb, summary.descent)
 }
@@ -50,7 +50,7 @@ fn check_track(samples: [Int], threshold: Threshold) {
   }
 
   expect (summary.climb, summary.descent) == (climb, descent)
-  expect totals(samples.reversed(), threshold) == (descent, climb)
+  expect climb_and_descent(samples.reversed(), threshold) == (descent, climb)
 }
 
 test "every short track matches the model, both ways" {
@@ -77,18 +77,20 @@ test "tracks of any elevations match the model, both ways" (
 }
 
 test "jitter on flat ground adds nothing" {
-  expect totals(List.filled_by(1000, at => 100 + at * 7 % 5), 5) == (0, 0)
+  expect climb_and_descent(List.filled_by(1000, at => 100 + at * 7 % 5), 5) == (0, 0)
 }
 
 test "a long, gentle hill counts in full" {
-  expect totals(List.filled_by(3001, at => at / 3), 50) == (1000, 0)
+  expect climb_and_descent(List.filled_by(3001, at => at / 3), 50) == (1000, 0)
 }
 
-test "wobbles on the way up add nothing" { expect totals([0, 4, 1, 8, 4, 12, 9, 20], 5) == (20, 0) }
+test "wobbles on the way up add nothing" {
+  expect climb_and_descent([0, 4, 1, 8, 4, 12, 9, 20], 5) == (20, 0)
+}
 
 test "a total can be larger than any elevation" {
   low = Int.min_value()
   high = Int.max_value()
   span = i128(high) - low
-  expect totals([low, high, low, high], 1) == (2 * span, span)
+  expect climb_and_descent([low, high, low, high], 1) == (2 * span, span)
 }
