@@ -14,11 +14,6 @@ pub proof fn wobbles_add_nothing(samples: [Int], threshold: Threshold) {
 
   summary = measure(samples, threshold)
   claim summary.descent == 0
-
-  found = summary.turns
-  if found.size > 0 { leg_facts(samples, threshold, found, 1) }
-  if found.size > 2 { leg_facts(samples, threshold, found, 2) }
-  prove found.size == 0 or found.size == 2
 }
 
 // Any rise of at least the threshold is in the climb in full, whatever lies in or around it.
@@ -30,13 +25,10 @@ pub proof fn no_hill_is_lost(samples: [Int], threshold: Threshold, foot: Size, t
 
   found = summary.turns
   last = found.size - 1
-  prove found.size >= 2
   if top <= found[last].last {
     hill_is_counted(samples, threshold, found, last, foot, top)
-  } else {
-    leg_facts(samples, threshold, found, last)
-    if foot <= found[last].last { turn_is_reached(samples, threshold, found, last, foot) }
-    if foot <= found[last - 1].last { turn_is_reached(samples, threshold, found, last - 1, foot) }
+  } else if foot <= found[last - 1].last {
+    turn_is_reached(samples, threshold, found, last - 1, foot)
   }
 }
 
@@ -49,12 +41,6 @@ pub proof fn a_steady_hill_counts_exactly(samples: [Int], threshold: Threshold) 
 
   summary = measure(samples, threshold)
   claim summary.climb == samples[samples.size - 1] - samples[0]
-
-  found = summary.turns
-  no_hill_is_lost(samples, threshold, 0, samples.size - 1)
-  leg_facts(samples, threshold, found, 1)
-  if found.size > 2 { leg_facts(samples, threshold, found, 2) }
-  prove found.size == 2
 }
 
 proof fn leg_facts(samples: [Int], threshold: Threshold, found: [Turn], at: Int) {
@@ -76,7 +62,6 @@ proof fn turn_is_reached(samples: [Int], threshold: Threshold, found: [Turn], at
 
   decreases at
 
-  leg_facts(samples, threshold, found, max(at, 1))
   if at > 0 and foot <= found[at - 1].last {
     turn_is_reached(samples, threshold, found, at - 1, foot)
   }
@@ -99,7 +84,6 @@ proof fn hill_is_counted(
   decreases at
 
   leg_facts(samples, threshold, found, max(at, 1))
-  turn_is_reached(samples, threshold, found, at, foot)
   if at > 0 and foot <= found[at - 1].last {
     turn_is_reached(samples, threshold, found, at - 1, foot)
   }

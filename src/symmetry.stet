@@ -31,7 +31,6 @@ pub proof fn reversal_mirrors_turns(
   claim are_mirrors(samples.size, out, back)
 
   spec images = out.reversed().map(turn => mirror(samples.size, turn))
-  prove are_mirrors(samples.size, out, images)
   mirrors_are_turns(samples, threshold, out, images)
   turns_are_unique(samples.reversed(), threshold, images, back)
 }
@@ -49,9 +48,7 @@ proof fn mirrors_are_turns(samples: [Int], threshold: Threshold, found: [Turn], 
   claim are_turns_of(samples.reversed(), threshold, images)
 
   spec size = found.size
-  prove every at in 0..size { is_on_track(samples.reversed(), threshold, images[at]) } by {
-    mirror_is_on_track(samples, threshold, found[size - 1 - at], images[at])
-  }
+  prove every at in 0..size { is_on_track(samples.reversed(), threshold, images[at]) }
 
   prove every at in 1..size {
     is_leg(samples.reversed(), threshold, images[at - 1], images[at])
@@ -65,12 +62,6 @@ proof fn mirrors_are_turns(samples: [Int], threshold: Threshold, found: [Turn], 
       images[at - 1],
     )
   }
-}
-
-proof fn mirror_is_on_track(samples: [Int], threshold: Threshold, turn: Turn, image: Turn) {
-  require is_on_track(samples, threshold, turn), is_mirror(samples.size, turn, image)
-
-  claim is_on_track(samples.reversed(), threshold, image)
 }
 
 proof fn mirror_is_leg(
@@ -92,27 +83,11 @@ proof fn turns_are_unique(samples: [Int], threshold: Threshold, a: [Turn], b: [T
 
   claim a == b
 
-  if a.size > 0 { is_not_level(samples, threshold, a) }
-  if b.size > 0 { is_not_level(samples, threshold, b) }
   if a.size > 0 and b.size > 0 {
     prove every at in 0..min(a.size, b.size) { a[at] == b[at] } by {
       same_turn(samples, threshold, a, b, at)
     }
-
-    if a.size < b.size { prove is_leg(samples, threshold, b[a.size - 1], b[a.size]) }
-    if b.size < a.size { prove is_leg(samples, threshold, a[b.size - 1], a[b.size]) }
-    prove a.size == b.size
   }
-}
-
-// A track that has turns can't also be level.
-proof fn is_not_level(samples: [Int], threshold: Threshold, found: [Turn]) {
-  require are_turns_of(samples, threshold, found), found.size > 0
-
-  claim not hysteresis.is_level(samples, threshold)
-
-  prove is_leg(samples, threshold, found[0], found[1])
-  prove is_on_track(samples, threshold, found[0]) and is_on_track(samples, threshold, found[1])
 }
 
 // By induction: the first turns agree, and each turn decides the next.

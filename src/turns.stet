@@ -30,11 +30,11 @@ pub fn find(samples: [Int], threshold: Threshold) -> List<Turn> {
 
   var turns: List<Turn> = [swing.turn]
   while swing.end < samples.size {
+    // The turns so far are joined by legs, and the last of them is the current swing's.
+    invariant is_chain(samples, threshold, turns)
     invariant turns.size >= 1 and turns[turns.size - 1] == swing.turn
     invariant turns.size >= 2 or swing.end < samples.size
-    invariant is_finished(samples, threshold, swing)
     invariant is_unfinished(samples, threshold, turns[0], 0, turns[0].first)
-    invariant is_chain(samples, threshold, turns)
     decreases samples.size - swing.end
 
     spec previous = swing
@@ -56,7 +56,8 @@ fn follow(samples: [Int], threshold: Threshold, kind: Kind, start: Size) -> Swin
 
   var turn = Turn { kind, elevation: samples[start], first: start, last: start }
   for at in start + 1..samples.size {
-    invariant turn.kind == kind and is_extreme(samples, threshold, turn, start, at)
+    // The turn is the best candidate so far, and the track hasn't yet moved back far enough.
+    invariant is_extreme(samples, threshold, turn, start, at)
 
     retreat = turn.retreat_to(samples[at])
     if retreat >= threshold { return Swing { turn, end: at } }
