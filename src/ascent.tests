@@ -88,6 +88,10 @@ test "wobbles on the way up add nothing" {
   expect climb_and_descent([0, 4, 1, 8, 4, 12, 9, 20], 5) == (20, 0)
 }
 
+test "wobbles at the foot and the top of a hill add nothing" {
+  expect climb_and_descent([4, 0, 3, 0, 8, 4, 20, 16, 20, 17, 19], 5) == (20, 0)
+}
+
 test "a total can be larger than any elevation" {
   low = Int.min_value()
   high = Int.max_value()

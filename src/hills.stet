@@ -43,6 +43,30 @@ pub proof fn a_steady_hill_counts_exactly(samples: [Int], threshold: Threshold) 
   claim summary.climb == samples[samples.size - 1] - samples[0]
 }
 
+// A track that never falls by the threshold is one hill. It counts for exactly its height, however
+// much it wobbles before, during or after the way up, or for nothing if that's under the threshold.
+pub proof fn a_wobbly_hill_counts_exactly(
+  samples: [Int],
+  threshold: Threshold,
+  lowest: Size,
+  highest: Size,
+) {
+  require lowest < samples.size, highest < samples.size
+  require every sample in samples { samples[lowest] <= sample <= samples[highest] }
+  require every from in 0..samples.size {
+    every to in from..samples.size { samples[from] - samples[to] < threshold }
+  }
+
+  summary = measure(samples, threshold)
+  height = samples[highest] - samples[lowest]
+  claim summary.climb == if height >= threshold { height } else { 0 }
+
+  found = summary.turns
+  if found.size >= 2 { leg_facts(samples, threshold, found, 1) }
+  if found.size >= 3 { leg_facts(samples, threshold, found, 2) }
+  prove found.size <= 2
+}
+
 proof fn leg_facts(samples: [Int], threshold: Threshold, found: [Turn], at: Int) {
   require are_turns_of(samples, threshold, found), 1 <= at < found.size
 
