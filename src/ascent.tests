@@ -92,6 +92,11 @@ test "wobbles at the foot and the top of a hill add nothing" {
   expect climb_and_descent([4, 0, 3, 0, 8, 4, 20, 16, 20, 17, 19], 5) == (20, 0)
 }
 
+test "wobbles on every slope of a hilly track add nothing" {
+  wobbly = [0, 8, 4, 20, 16, 20, 9, 13, 2, 6, 3, 30, 26, 29, 10]
+  expect climb_and_descent(each(wobbly[..], [0, 20, 2, 30, 10]), 5) == (48, 38)
+}
+
 test "a total can be larger than any elevation" {
   low = Int.min_value()
   high = Int.max_value()
