@@ -20,5 +20,5 @@
 
 ## Other rules
 - Reading stops at the first bad line, so only that one is reported.
-- A number may have a plus sign, leading zeros, and spaces or tabs around it. Lines may end in CR LF,
-  and a byte-order mark at the start is ignored.
+- A number may have a plus sign, leading zeros, and spaces, tabs, form feeds or CRs around it. Lines
+  end in LF or CR LF, and a byte-order mark at the start is ignored.

@@ -27,3 +27,22 @@ test "a number is refused only once it's past 64 bits" {
     == [Int.max_value(), Int.min_value()]
   expect parse_line(each("9223372036854775808", "-9223372036854775809")) fails :too_large
 }
+
+// The claims share `trim` with the code, so this pins down what it takes for white space.
+test "a stray byte is refused wherever it is, unless it's white space around the number" {
+  for code in 0..256 {
+    byte = u8(code)
+    if byte is '0'..='9' | '+' | '-' { continue }
+
+    expect parse_line(['1', byte, '2']) fails :not_a_number
+    if byte is ' ' | '\t' | '\r' | '\n' | 0x0c {
+      expect parse_line([byte, '1', '2']) == 12
+      expect parse_line(['1', '2', byte]) == 12
+      expect parse_line([byte]) is none
+    } else {
+      expect parse_line([byte, '1', '2']) fails :not_a_number
+      expect parse_line(['1', '2', byte]) fails :not_a_number
+      expect parse_line([byte]) fails :not_a_number
+    }
+  }
+}
