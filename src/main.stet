@@ -15,12 +15,23 @@ data Options {
 Options is cli.Cli { threshold as "-t --threshold", file as "FILE" }
 
 fn read_track(file: cli.FileOrDash?) -> Track {
+  // No failure is passed over, whether it's a bad line or a read that breaks off.
+  claim if succeeds {
+    Track.add_line never failed and io.Reader.each_line returned _
+  }
+
   var loaded = Track.new()
   io.reader_or_stdin(file?.path()).each_line(line => loaded.add_line(line))
   loaded
 }
 
 fn main() -> u8 {
+  // Nothing is printed until the whole log has been read, and a failure has its own exit code.
+  claim before Stdout.write(_) { read_track returned _ }
+  claim if read_track failed { io.printed() == [] }
+  claim if read_track failed BadLine(_) { result == 1 }
+  claim if read_track failed io.Error(_) { result == 2 }
+
   options = cli.read<Options>("ascent") catch e { return cli.report(e) }
   loaded = read_track(options.file) catch e {
     return match e {
