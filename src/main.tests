@@ -1,5 +1,7 @@
 // These tests run the real main on a simulated machine.
-import server/scenarios { CommandResult, run_command, start_command }
+import sim
+import system { FakeEnv, FakeLog, FakeStdout }
+import server/scenarios { CommandResult, main_host, run_command, start_command, write_file }
 
 const hike = "102\n100\n104\n103\n130\n128\n130\n118\n119\n125\n122\n"
 
@@ -87,5 +89,103 @@ test "a reader that goes away ends the tool with 141" with scenarios {
     process = start_command("-t 5 hike.txt")
     process.close_output()
     expect process.wait_for_exit(1m) == 141
+  })
+}
+
+// Standard input that arrives in pieces. If it's broken, one read fails before it ends, so a
+// program that ignored the failure would take what it had for the whole log.
+shared type Pipe { input: List<u8>, piece_size: Size, is_broken: Bool }
+
+Pipe is Stdin {
+  fn read(edit self, max_bytes: Int) -> Stdin.read {
+    if @input.is_empty() {
+      return if replace(edit @is_broken, false) { :failed(:other) } else { :closed }
+    }
+
+    size = min(min(max_bytes, @piece_size), @input.size)
+    piece = copy @input[..size]
+    @input.remove_range(0, size)
+    :ok(piece)
+  }
+
+  fn read_into(edit self, edit into: [u8]) -> Stdin.read_into {
+    system.copy_input_(@read(into.size), edit into)
+  }
+
+  fn open_file(self) -> Stdin.open_file { :stream }
+  fn stat_file(self) -> Stdin.stat_file { :stream }
+}
+
+fn run_on_pipe(take pipe: Pipe) -> CommandResult {
+  with Stdin = take pipe,
+      Env = FakeEnv { arguments: ["-t", "5"] },
+      Stdout, Console = FakeStdout.new(),
+      Log = FakeLog.new() {
+    exit_code = main()
+    CommandResult {
+      exit_code,
+      stdout: Stdout.out.utf8_lossy(),
+      stderr: Log.lines.map(line => "{line}\n").join(""),
+    }
+  }
+}
+
+test "standard input that breaks off at any byte gives an error and no figures" {
+  for piece_size in [1, 7, 4096] {
+    expect run_on_pipe(Pipe { input: hike.bytes, piece_size, is_broken: false })
+      == CommandResult { stdout: hike_report }
+
+    for end in 0..=hike.size {
+      expect run_on_pipe(Pipe { input: hike.bytes[..end], piece_size, is_broken: true })
+        == refusal(2, "\"standard input\": the system reported an error")
+    }
+  }
+}
+
+// A climb of 100 in a log that takes several reads.
+fn long_hike() -> Text { "0\n".repeat(10_000) + "100\n".repeat(10_000) }
+
+const long_hike_report =
+  "climb 100\ndescent 0\nvalley 0 at samples 1-10000\npeak 100 at samples 10001-20000\n"
+
+test "a disk that fails at any call gives an error and no figures" with scenarios {
+  with_tool(() => {
+    write_file("long.txt", long_hike())
+    for call in 0..=10 {
+      main_host().edit_disk(disk => { disk.failing_calls = [call] })
+      outcome = run_command("-t 5 long.txt")
+      if main_host().edit_disk(disk => disk.failing_calls.is_empty()) {
+        expect outcome == refusal(2, "\"long.txt\": the system reported an error")
+        expect call < 10  // So no call was left out.
+      } else {
+        expect outcome == CommandResult { stdout: long_hike_report }
+        expect call > 3  // So a read failed after others had worked.
+      }
+    }
+  })
+}
+
+test "a file that's cut short while it's being read gives an error and no figures" with scenarios {
+  with_tool(() => {
+    var outcomes = List<CommandResult>()
+    for operation in 1..=10 {
+      write_file("long.txt", long_hike())
+      (outcome, _) = sim.pause_at_file_operation(
+        operation,
+        1m,
+        () => run_command("-t 5 long.txt"),
+        _ => main_host().edit_disk(disk => { disk.files["long.txt"] = "0\n50\n".bytes }),
+      )
+
+      outcomes.push(outcome)
+    }
+
+    // It's cut before it's read, then while it's read, and then afterward.
+    outcomes.dedup()
+    expect outcomes == [
+      CommandResult { stdout: "climb 50\ndescent 0\nvalley 0 at sample 1\npeak 50 at sample 2\n" },
+      refusal(2, "\"long.txt\": it's busy"),
+      CommandResult { stdout: long_hike_report },
+    ]
   })
 }
