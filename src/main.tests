@@ -189,3 +189,92 @@ test "a file that's cut short while it's being read gives an error and no figure
     ]
   })
 }
+
+type GoodLine = plain(Int) | padded(Int) | signed(u16) | empty | spaces
+type Flaw = decimal(Int) | two_numbers(Int, Int) | lone_sign | late_mark | not_text | too_large(u16)
+type PieceSize = Int where 1 <= it <= 40
+
+// The ways to lay out and deliver a log, none of which should matter.
+data Layout { has_mark: Bool, has_crlf: Bool, has_final_newline: Bool, piece_size: PieceSize }
+
+fn GoodLine.bytes(self) -> List<u8> {
+  match self {
+    :plain(number) => "{number}".bytes
+    :padded(number) => " \t{number} ".bytes
+    :signed(number) => "+00{number}".bytes
+    :empty => []
+    :spaces => " \t".bytes
+  }
+}
+
+fn GoodLine.number(self) -> Int? {
+  match self {
+    :plain(number) | :padded(number) => number
+    :signed(number) => Int(number)
+    :empty | :spaces => none
+  }
+}
+
+fn Flaw.bytes(self) -> List<u8> {
+  match self {
+    :decimal(number) => "{number}.0".bytes
+    :two_numbers(first, second) => "{first} {second}".bytes
+    :lone_sign => "-".bytes
+    :late_mark => " \u{feff}1".bytes
+    :not_text => ['1', 0xff]
+    :too_large(excess) => "{i128(Int.max_value()) + 1 + excess}".bytes
+  }
+}
+
+fn run_on_lines(lines: [List<u8>], layout: Layout) -> CommandResult {
+  var input = if layout.has_mark { copy "\u{feff}".bytes } else { List<u8>() }
+  for at, line in lines {
+    input.extend(line)
+    if at < lines.size - 1 or layout.has_final_newline {
+      input.extend(if layout.has_crlf { "\r\n" } else { "\n" })
+    }
+  }
+
+  run_on_pipe(Pipe { input, piece_size: layout.piece_size, is_broken: false })
+}
+
+test "a good log gives the report for its numbers, however it's laid out" (
+  lines: List<GoodLine>,
+  layout: Layout,
+) {
+  summary = ascent.measure(lines.filter_map(line => line.number()), 5)
+  expect run_on_lines(lines.map(line => line.bytes()), layout)
+    == CommandResult { stdout: report.text(summary) }
+}
+
+test "the first bad line is reported wherever it is, with no figures" (
+  before: List<GoodLine>,
+  flaw: Flaw,
+  after: List<GoodLine>,
+  later_flaw: Flaw?,
+  layout: Layout,
+) {
+  var lines = before.map(line => line.bytes())
+  lines.push(flaw.bytes())
+  lines.append(after.map(line => line.bytes()))
+  if later_flaw is some(later) { lines.push(later.bytes()) }
+
+  problem = if flaw is :too_large(_) {
+    "the number doesn't fit in 64 bits"
+  } else {
+    "expected one whole number"
+  }
+
+  expect run_on_lines(lines, layout) == refusal(1, "line {before.size + 1}: {problem}")
+}
+
+test "a line that's longer than any one read is judged whole" with scenarios {
+  padding = " ".repeat(100_000)
+  with_tool(() => {
+    expect run_command("-t 5", input: "0\n{padding}9{padding}\n")
+      == CommandResult { stdout: "climb 9\ndescent 0\nvalley 0 at sample 1\npeak 9 at sample 2\n" }
+
+    expect run_command("-t 5", input: "0\n9{padding}9\n")
+      == refusal(1, "line 2: expected one whole number")
+  })
+}

@@ -13,6 +13,13 @@ peak 20000 at sample 2000001
 END
 diff expected actual
 
+# A bad line at the very end of that hill gives an error, and no figures.
+code=0
+{ cat hill; printf '20000m'; } | "$PROGRAM" -t 5 > actual 2> errors || code=$?
+test "$code" = 1
+test ! -s actual
+test "$(cat errors)" = "ascent: line 2000002: expected one whole number"
+
 # A random walk, forward from a file and backward through a pipe.
 size=1000000
 awk -v size=$size 'BEGIN { srand(1); for (i = 0; i < size; i++) print (x += int(rand() * 7) - 3) }' > walk
