@@ -56,6 +56,25 @@ test "an empty or level track has totals of zero" with scenarios {
   })
 }
 
+test "totals past 64 bits are printed in full" with scenarios {
+  low = "-9223372036854775808"
+  high = "9223372036854775807"
+  expected = """
+    climb 36893488147419103230
+    descent 18446744073709551615
+    valley {low} at sample 1
+    peak {high} at sample 2
+    valley {low} at sample 3
+    peak {high} at sample 4
+
+    """
+
+  with_tool(() => {
+    expect run_command("-t {each("1", high)}", input: [low, high, low, high].join("\n"))
+      == CommandResult { stdout: expected }
+  })
+}
+
 test "a byte-order mark, CR LF and blank lines aren't samples" with scenarios {
   with_tool(() => {
     expect run_command("-t 5", input: "\u{feff}3\r\n\r\n-9\r\n") == CommandResult {

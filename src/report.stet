@@ -4,6 +4,8 @@ import ./turns { Turn }
 
 // The totals come first, so that they're on the same lines for every track.
 pub fn text(summary: Summary) -> Text {
+  claim result.bytes == wording(summary)
+
   var report = "climb {summary.climb}\ndescent {summary.descent}\n"
   for turn in summary.turns {
     report.add("{turn.kind.name} {turn.elevation} at {position(turn)}\n")
@@ -16,4 +18,21 @@ pub fn text(summary: Summary) -> Text {
 fn position(turn: Turn) -> Text {
   if turn.first == turn.last { return "sample {turn.first + 1}" }
   "samples {turn.first + 1}-{turn.last + 1}"
+}
+
+// The report, byte for byte. It shares no code with `text`, and its numbers have no limit.
+pub spec fn wording(summary: Summary) -> [u8] {
+  total_line("climb", summary.climb)
+    + total_line("descent", summary.descent)
+    + summary.turns.flat_map(turn => turn_line(turn))
+}
+
+spec fn total_line(name: [u8], total: Int) -> [u8] { name + " " + signed_decimal(total) + "\n" }
+
+spec fn turn_line(turn: Turn) -> [u8] {
+  kind = if turn.kind is :peak { "peak " } else { "valley " }
+  first = signed_decimal(turn.first + 1)
+  last = signed_decimal(turn.last + 1)
+  place = if turn.first == turn.last { "sample " + first } else { "samples " + first + "-" + last }
+  kind + signed_decimal(turn.elevation) + " at " + place + "\n"
 }
