@@ -32,6 +32,22 @@ fn main() -> u8 {
   claim if read_track failed BadLine(_) { result == 1 }
   claim if read_track failed io.Error(_) { result == 2 }
 
+  // Valid options lead to one reading of the log that they name.
+  claim after cli.read<Options>(_, _, _, _, _) returned given { read_track(given.file) called }
+  claim read_track.calls.size <= 1
+
+  // A log that was read gets its report, for the threshold that was given, and nothing else. Only
+  // a failure to write it can get in the way.
+  claim if read_track returned _ {
+    result == if io.with_stdout failed { 3 } else { 0 }
+  }
+
+  claim not read_track returned _
+    or result == 3
+    or (last read_track(_) returned log
+      and last cli.read<Options>(_, _, _, _, _) returned given
+      and io.printed() == report.wording(ascent.measure(log.samples, given.threshold)))
+
   options = cli.read<Options>("ascent") catch e { return cli.report(e) }
   loaded = read_track(options.file) catch e {
     return match e {
