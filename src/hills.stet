@@ -60,11 +60,6 @@ pub proof fn a_wobbly_hill_counts_exactly(
   summary = measure(samples, threshold)
   height = samples[highest] - samples[lowest]
   claim summary.climb == if height >= threshold { height } else { 0 }
-
-  found = summary.turns
-  if found.size >= 2 { leg_facts(samples, threshold, found, 1) }
-  if found.size >= 3 { leg_facts(samples, threshold, found, 2) }
-  prove found.size <= 2
 }
 
 proof fn leg_facts(samples: [Int], threshold: Threshold, found: [Turn], at: Int) {

@@ -47,10 +47,12 @@ pub proof fn wobbles_on_a_slope_add_nothing(
   climb_is_unchanged(samples, straight, threshold, start, end)
 
   // The descent is the climb on the way back.
-  last = samples.size - 1
   ascent.the_way_back_is_a_mirror_image(samples, threshold)
   ascent.the_way_back_is_a_mirror_image(straight, threshold)
   slope_is_mirrored(samples, threshold, start, end)
+
+  // On the way back it's still a slope, so the same argument applies.
+  last = samples.size - 1
   climb_is_unchanged(samples.reversed(), straight.reversed(), threshold, last - end, last - start)
 }
 
@@ -201,13 +203,6 @@ proof fn meter_waits(samples: [Int], threshold: Threshold, end: Int) {
   if end > 0 { meter_waits(samples, threshold, end - 1) }
 }
 
-proof fn leg_is_slope(samples: [Int], threshold: Threshold, from: Turn, to: Turn) {
-  require is_on_track(samples, threshold, from), is_on_track(samples, threshold, to)
-  require is_leg(samples, threshold, from, to)
-
-  claim is_slope(samples, threshold, from.last, to.last)
-}
-
 proof fn meter_at_turn(samples: [Int], threshold: Threshold, found: [Turn], at: Int) {
   require are_turns_of(samples, threshold, found), 1 <= at < found.size
 
@@ -225,10 +220,10 @@ proof fn meter_at_turn(samples: [Int], threshold: Threshold, found: [Turn], at: 
     meter_at_turn(samples, threshold, found, at - 1)
   }
 
+  // Each leg is a slope.
   prove is_leg(samples, threshold, found[at - 1], found[at])
   prove is_on_track(samples, threshold, found[at - 1])
     and is_on_track(samples, threshold, found[at])
-  leg_is_slope(samples, threshold, found[at - 1], found[at])
   slope_is_one_step(samples, threshold, found[at - 1].last, found[at].last)
 }
 
