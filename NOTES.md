@@ -7,6 +7,9 @@
 - **Is jitter right on top of a real peak a wobble?** We take a peak to be its highest sample, and
   a valley its lowest, as hysteresis does. Nothing is smoothed, so one high reading on a summit
   raises that summit.
+- **Should a last line with no line ending be refused?** We accept it, as most tools do. So a log
+  that was cut off before we read it, or whose writer is still at work or has died, can end in part
+  of a number, such as 12 for 1250, and that counts as a sample.
 
 ## Rules that must always hold
 1. Walking a track the other way swaps its climb and its descent exactly, and gives the same peaks
@@ -22,3 +25,4 @@
 - Reading stops at the first bad line, so only that one is reported.
 - A number may have a plus sign, leading zeros, and spaces, tabs, form feeds or CRs around it. Lines
   end in LF or CR LF, and a byte-order mark at the start is ignored.
+- A read that fails partway, or a file that shrinks while it's read, gives an error and no figures.

@@ -32,19 +32,47 @@ be read, and with 3 if the output can't be written.
   first sample to its last.
 
 ## What's proved
-For every list of samples and every threshold, given enough memory:
+All of this assumes that there's enough memory, since the track and its report are held there.
+
+**Counting,** for every list of samples and every threshold:
 - Reversing the samples swaps the totals exactly, and gives the same peaks and valleys in the
-  opposite order, at the mirrored positions.
+  opposite order, at the mirrored positions. So what's said below of climb also holds for descent,
+  and the other way around.
 - The peaks and valleys are the ones described above. src/hysteresis.stet has the exact definition.
   Each is at least the threshold from the next, and the totals are exactly the sums between them.
-- A track that never falls by the threshold has no descent, however much it wobbles.
-- If any sample is at least the threshold above an earlier one, the climb is at least that rise. If
-  such a track never falls, the climb is exactly its height, however small its steps are.
+- Wobbles on a slope add nothing. Take any stretch of a track that stays between the elevations of
+  its two ends, and never moves back by the threshold. Deleting every sample between those ends
+  changes neither total.
+- A track that never falls by the threshold has no descent, however much it wobbles. Its climb is
+  exactly its highest sample minus its lowest, however small its steps are, or 0 if that's less
+  than the threshold.
+- If any sample is at least the threshold above an earlier one, the climb is at least that rise.
 - The counting always finishes, and never overflows or crashes.
 
-By the first of these, what's said of climb also holds for descent, and the other way around.
+**Reading:**
+- A line is refused exactly when, apart from white space at its ends, it's neither empty nor one
+  whole number that fits in 64 bits. Any other line adds just its number, if it has one, to the end
+  of the track.
+- If a line is refused, or the line reader reports a failure, nothing is printed on standard output,
+  and the exit code isn't 0.
+
+**Printing:**
+- Once a log has been read, the command prints exactly the report for the samples that were read
+  and the threshold that was given, and returns 0, or else the output fails and it returns 3. The
+  report has both totals in full, even past 64 bits, and then every peak and valley in order.
+  `wording` in src/report.stet has the exact text.
 
 ## What's only tested
-Reading the options and the lines, refusing bad ones, printing the report and the exit codes. The
-counting is also compared with a slow model, and the built program is run on tracks of up to two
-million samples. The track and its report are held in memory.
+The proofs start from the parsed options and from single lines, and stop where the report is handed
+to standard output. Those on reading and printing cover the runs that end without a crash. These
+jobs are only tested:
+- Parsing the options, and refusing bad ones.
+- Opening the input, splitting it into lines, and passing each one on, whole and in order. That's
+  tested on generated logs, with each kind of line ending and a bad line anywhere.
+- Noticing that a read has failed. That's tested with standard input that breaks off at each byte, a
+  disk that fails at each call, and a file that's cut short while it's being read.
+- The error messages, the line number in them, and which of 1 and 2 is the exit code.
+- Noticing that the output was lost, as on a full disk or a closed pipe.
+
+The counting is also compared with a slow model, generated reports are read back, and the built
+program is run on tracks of up to two million samples.
