@@ -209,6 +209,27 @@ test "a file that's cut short while it's being read gives an error and no figure
   })
 }
 
+test "a flat log that's overwritten with another while it's being read has no climb"
+    with scenarios {
+  with_tool(() => {
+    write_file("flat.txt", "1000\n".repeat(2000))
+    (outcome, _) = sim.pause_at_file_operation(
+      each(1..=12),
+      1m,
+      () => run_command("-t 5 flat.txt"),
+      _ => overwrite("flat.txt", "2000\n".repeat(2000)),
+    )
+
+    expect outcome == CommandResult { stdout: "climb 0\ndescent 0\n" }
+      or outcome == refusal(2, "\"flat.txt\": it has changed since it was read")
+  })
+}
+
+// Empties the file and writes it again, as `cp` or a shell's `>` does.
+fn overwrite(name: Str, contents: Str) {
+  main_host().edit_disk(disk => disk.write_file(name, contents))
+}
+
 type GoodLine = plain(Int) | padded(Int) | signed(u16) | empty | spaces
 type Flaw = decimal(Int) | two_numbers(Int, Int) | lone_sign | late_mark | not_text | too_large(u16)
 type PieceSize = Int where 1 <= it <= 40
