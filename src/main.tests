@@ -230,6 +230,80 @@ fn overwrite(name: Str, contents: Str) {
   main_host().edit_disk(disk => disk.write_file(name, contents))
 }
 
+// Standard input as `< log.txt` gives it.
+shared type Redirect {}
+
+Redirect is Stdin {
+  fn read(self, _max_bytes: Int) -> Stdin.read { panic("it should be read as a file") }
+
+  fn read_into(self, edit _into: [u8]) -> Stdin.read_into { panic("it should be read as a file") }
+
+  fn open_file(self) -> Stdin.open_file {
+    file = io.open("log.txt") catch e { return :failed(e.reason) }
+    :ok(file.into_handle())
+  }
+
+  fn stat_file(self) -> Stdin.stat_file {
+    :ok(io.open("log.txt").stat() catch _ { panic("the test wrote the log") })
+  }
+}
+
+// Plays the shell's part in `ascent -t 5 < log.txt`, or else just runs the command.
+fn main_or_redirect(is_redirected: Bool) -> u8 {
+  if not is_redirected { return main() }
+  with Stdin = Redirect {}, Env = FakeEnv { arguments: ["-t", "5"] } { main() }
+}
+
+// Each line is padded, so that a log of a few samples takes several reads.
+fn padded_log(samples: [Int]) -> Text {
+  samples.map(sample => "{sample}".pad_start(2500) + "\n").join("")
+}
+
+fn success(samples: [Int]) -> CommandResult {
+  CommandResult { stdout: report.text(ascent.measure(samples, 5)) }
+}
+
+// Changes the log before each of the command's file operations in turn, until it runs out of them.
+fn check_change_at_each_operation(before: [Int], after: [Int]) {
+  var operation = 0
+  loop {
+    operation += 1
+    write_file("log.txt", padded_log(before))
+    (outcome, change) = sim.pause_at_file_operation(
+      operation,
+      1m,
+      () => run_command("-t 5 log.txt"),
+      _ => overwrite("log.txt", padded_log(after)),
+    )
+
+    if change is none {
+      expect outcome == success(before)
+      return
+    }
+
+    expect outcome == success(before)
+      or outcome == success(after)
+      or (outcome.exit_code == 2 and outcome.stdout == "")
+  }
+}
+
+type ShortTrack = List<Int> where 2 <= it.size <= 6
+
+test "however a file changes during a run, any figures are for the whole old log or the new one" (
+  first: ShortTrack,
+  second: ShortTrack,
+) with scenarios {
+  for is_redirected in [false, true] {
+    scenarios.run(() => main_or_redirect(is_redirected), autostart: false, () => {
+      check_change_at_each_operation(first, second)
+      check_change_at_each_operation(first, first.reversed())
+      check_change_at_each_operation(first, first + second)
+      check_change_at_each_operation(first, [])
+      check_change_at_each_operation([], second)
+    })
+  }
+}
+
 type GoodLine = plain(Int) | padded(Int) | signed(u16) | empty | spaces
 type Flaw = decimal(Int) | two_numbers(Int, Int) | lone_sign | late_mark | not_text | too_large(u16)
 type PieceSize = Int where 1 <= it <= 40
