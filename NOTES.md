@@ -20,9 +20,13 @@
    by at least the threshold.
 5. The totals are exactly the rises and the falls between the peaks and valleys that are listed.
 6. A log with a line that can't be read gives an error, and never a figure.
+7. The figures for a file are for one whole version of it, and never for parts of two.
 
 ## Other rules
 - Reading stops at the first bad line, so only that one is reported.
 - A number may have a plus sign, leading zeros, and spaces, tabs, form feeds or CRs around it. Lines
   end in LF or CR LF, and a byte-order mark at the start is ignored.
-- A read that fails partway, or a file that shrinks while it's read, gives an error and no figures.
+- A read that fails partway gives an error and no figures. So does a file that's cut short,
+  overwritten or added to while it's read, whether it's named or given by `< FILE`.
+- Such a change is seen by the file's size and time, so one that keeps both is missed. So is any
+  change to a file on standard input that's partly read already, or is open for writing too.

@@ -53,8 +53,8 @@ All of this assumes that there's enough memory, since the track and its report a
 - A line is refused exactly when, apart from white space at its ends, it's neither empty nor one
   whole number that fits in 64 bits. Any other line adds just its number, if it has one, to the end
   of the track.
-- If a line is refused, or the line reader reports a failure, nothing is printed on standard output,
-  and the exit code isn't 0.
+- If a line is refused, or a failed read or a changed file is noticed, nothing is printed on
+  standard output, and the exit code isn't 0.
 
 **Printing:**
 - Once a log has been read, the command prints exactly the report for the samples that were read
@@ -71,6 +71,8 @@ jobs are only tested:
   tested on generated logs, with each kind of line ending and a bad line anywhere.
 - Noticing that a read has failed. That's tested with standard input that breaks off at each byte, a
   disk that fails at each call, and a file that's cut short while it's being read.
+- Noticing that a file changed while it was being read. That's tested with generated logs that are
+  overwritten, added to or emptied at each file operation.
 - The error messages, the line number in them, and which of 1 and 2 is the exit code.
 - Noticing that the output was lost, as on a full disk or a closed pipe.
 

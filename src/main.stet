@@ -15,13 +15,25 @@ data Options {
 Options is cli.Cli { threshold as "-t --threshold", file as "FILE" }
 
 fn read_track(file: cli.FileOrDash?) -> Track {
-  // No failure is passed over, whether it's a bad line or a read that breaks off.
+  // No failure is passed over, whether it's a bad line, a read that breaks off or a changed file.
   claim if succeeds {
-    Track.add_line never failed and io.Reader.each_line returned _
+    Track.add_line never failed
+      and io.Reader.each_line returned _
+      and io.Reader.each_line never failed
+      and io.File.fail_if_changed never failed
   }
 
+  opened: io.File? = if file?.path() is some(path) { io.open(path) } else { io.open_stdin() }
+  input = opened else return read_lines(io.stdin())
+  if input.stat().kind is not :file { return read_lines(input.reader()) }
+
+  // A file that's written during the read could give parts of two logs, or part of a number.
+  input.fail_if_changed(() => read_lines(input.reader()))
+}
+
+fn read_lines(take reader: io.Reader) -> Track {
   var loaded = Track.new()
-  io.reader_or_stdin(file?.path()).each_line(line => loaded.add_line(line))
+  reader.each_line(line => loaded.add_line(line))
   loaded
 }
 

@@ -199,11 +199,15 @@ test "a file that's cut short while it's being read gives an error and no figure
       outcomes.push(outcome)
     }
 
-    // It's cut before it's read, then while it's read, and then afterward.
+    // It's cut before the run looks at it, just before the reads, between them, just after them,
+    // and then once the run is done with it.
+    changed = refusal(2, "\"long.txt\": it has changed since it was read")
     outcomes.dedup()
     expect outcomes == [
       CommandResult { stdout: "climb 50\ndescent 0\nvalley 0 at sample 1\npeak 50 at sample 2\n" },
+      changed,
       refusal(2, "\"long.txt\": it's busy"),
+      changed,
       CommandResult { stdout: long_hike_report },
     ]
   })
@@ -285,6 +289,13 @@ fn check_change_at_each_operation(before: [Int], after: [Int]) {
       or outcome == success(after)
       or (outcome.exit_code == 2 and outcome.stdout == "")
   }
+}
+
+test "two level logs aren't joined into a hill, whether named or redirected" with scenarios {
+  is_redirected = each(false, true)
+  scenarios.run(() => main_or_redirect(is_redirected), autostart: false, () => {
+    check_change_at_each_operation([0, 0], [1, 5])
+  })
 }
 
 type ShortTrack = List<Int> where 2 <= it.size <= 6
