@@ -19,7 +19,8 @@ to 64 bits, and blank lines are skipped. Samples are numbered from 1. The thresh
 unit as the samples, and is at least 1, which counts every change.
 
 It exits with 1 for a line that isn't a whole number, with 2 for a wrong option or input that can't
-be read, and with 3 if the output can't be written.
+be read or changes meanwhile, and with 3 if the output can't be written. If the output's reader goes
+away, as after `| head`, it ends quietly with 141.
 
 ## How it counts
 - A high point is a peak, and a low point a valley, once the track has moved back from it by at
@@ -64,8 +65,8 @@ All of this assumes that there's enough memory, since the track and its report a
 
 ## What's only tested
 The proofs start from the parsed options and from single lines, and stop where the report is handed
-to standard output. Those on reading and printing cover the runs that end without a crash. These
-jobs are only tested:
+to standard output. Those on reading and printing cover the runs that aren't ended early, as by a
+crash or a closed pipe. These jobs are only tested:
 - Parsing the options, and refusing bad ones.
 - Opening the input, splitting it into lines, and passing each one on, whole and in order. That's
   tested on generated logs, with each kind of line ending and a bad line anywhere.
