@@ -15,6 +15,9 @@ const hike_report = """
 
   """
 
+const named_hike =
+  "102 @ Car park\n100\n104\n103 @ Stile\n130\n128 @ Col\n130\n118\n119\n125\n122 @ Hut\n"
+
 fn with_tool(scene: fn()) {
   scenarios.run(main, autostart: false, files: [("hike.txt", hike)], scene)
 }
@@ -89,6 +92,27 @@ test "a bad line gives an error and no figures" with scenarios {
       == refusal(1, "line 4: expected one whole number")
     expect run_command("-t 5", input: "99999999999999999999\n")
       == refusal(1, "line 1: the number doesn't fit in 64 bits")
+  })
+}
+
+test "names don't change the report" with scenarios {
+  with_tool(() => {
+    expect run_command("-t 5", input: named_hike) == CommandResult { stdout: hike_report }
+  })
+}
+
+test "a bad name gives an error that says what's wrong, and no figures" with scenarios {
+  command = "-t 5"
+  with_tool(() => {
+    expect run_command(command, input: "100\n\n@ Col\n130\n")
+      == refusal(1, "line 3: expected one whole number before the @")
+    expect run_command(command, input: "100 @ \n")
+      == refusal(1, "line 1: expected a name after the @")
+    expect run_command(command, input: "100\n110 @ Col\r120\r130\n")
+      == refusal(1, "line 2: the name holds a tab or another control character")
+
+    write_file("latin1.txt", ['1', '@', 'H', 0xfc, 't', 't', 'e'])
+    expect run_command("{command} latin1.txt") == refusal(1, "line 1: the name isn't valid UTF-8")
   })
 }
 
@@ -315,7 +339,7 @@ test "however a file changes during a run, any figures are for the whole old log
   }
 }
 
-type GoodLine = plain(Int) | padded(Int) | signed(u16) | empty | spaces
+type GoodLine = plain(Int) | padded(Int) | signed(u16) | named(Int) | empty | spaces
 type Flaw = decimal(Int) | two_numbers(Int, Int) | lone_sign | late_mark | not_text | too_large(u16)
 type PieceSize = Int where 1 <= it <= 40
 
@@ -327,6 +351,7 @@ fn GoodLine.bytes(self) -> List<u8> {
     :plain(number) => "{number}".bytes
     :padded(number) => " \t{number} ".bytes
     :signed(number) => "+00{number}".bytes
+    :named(number) => "{number}\t@ Café @ {number} ".bytes
     :empty => []
     :spaces => " \t".bytes
   }
@@ -334,7 +359,7 @@ fn GoodLine.bytes(self) -> List<u8> {
 
 fn GoodLine.number(self) -> Int? {
   match self {
-    :plain(number) | :padded(number) => number
+    :plain(number) | :padded(number) | :named(number) => number
     :signed(number) => Int(number)
     :empty | :spaces => none
   }

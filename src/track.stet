@@ -1,13 +1,24 @@
-// Reads a track: one whole number on each line, with blank lines ignored.
+// Reads a track: one whole number on each line, perhaps with a name, and blank lines ignored.
 
 pub table Problem | message: LogLine {
   not_a_number    | "expected one whole number"
   too_large       | "the number doesn't fit in 64 bits"
+  nothing_to_name | "expected one whole number before the @"
+  empty_name      | "expected a name after the @"
+  name_not_utf8   | "the name isn't valid UTF-8"
+  control_in_name | "the name holds a tab or another control character"
 }
 
 pub data BadLine { line_number: Int, problem: Problem }
 
-pub type Track { pub readonly samples: List<Int> = [], lines_read: Int = 0 }
+// A sample's index, and what it's called.
+pub data Stop { at: Size, name: Text }
+
+pub type Track {
+  pub readonly samples: List<Int> = [],
+  pub readonly named: List<Stop> = [],
+  lines_read: Int = 0,
+}
 
 pub fn Track.new() -> Track { Track {} }
 
@@ -16,18 +27,43 @@ pub fn Track.add_line(edit self, line: [u8]) {
   claim succeeds == is_good(line)
   claim if succeeds { @samples == old @samples + numbers_on(line) }
 
+  // Its name, if it has one, goes to that sample and to no other.
+  claim if succeeds and name_on(line) is none { @named == old @named }
+  claim if succeeds and name_on(line) is some(name) {
+    @named.last() is some(stop)
+      and @named == old @named + [stop]
+      and stop.at == (old @samples).size
+      and stop.name.bytes == name
+  }
+
   // Every line is counted, so that a refusal names the right one.
   claim @lines_read == old @lines_read + 1
   claim if fails BadLine { line_number, .. } { line_number == @lines_read }
 
   @lines_read += 1
-  sample = parse_line(line) catch problem { fail BadLine { line_number: @lines_read, problem } }
+  @add_sample(line) catch problem { fail BadLine { line_number: @lines_read, problem } }
+}
+
+// Most lines are only a number, and looking for an `@` in each would slow them down.
+fn Track.add_sample(edit self, line: [u8]) {
+  sample = parse_number(line) catch problem {
+    (number, some(name)) = line.cut('@') else fail problem
+    return @add_named_sample(number, name)
+  }
+
   if sample is some(elevation) { @samples.push(elevation) }
 }
 
-// Returns none for a blank line.
-fn parse_line(line: [u8]) -> Int? {
-  text = line.trim().utf8() else fail Problem.not_a_number
+fn Track.add_named_sample(edit self, number: [u8], name: [u8]) {
+  sample = parse_number(number) catch :not_a_number { none }
+  elevation = sample else fail Problem.nothing_to_name
+  @named.push(Stop { at: @samples.size, name: parse_name(name) })
+  @samples.push(elevation)
+}
+
+// Returns none if there's only white space.
+fn parse_number(padded: [u8]) -> Int? {
+  text = padded.trim().utf8() else fail Problem.not_a_number
   if text.is_empty() { return none }
 
   text.parse_int() catch reason {
@@ -38,12 +74,32 @@ fn parse_line(line: [u8]) -> Int? {
   }
 }
 
-// Apart from white space at its ends, a good line is empty or is a decimal number that fits in 64
-// bits. `parsed_int` is std's definition of one or more digits after an optional sign.
+fn parse_name(padded: [u8]) -> Text {
+  name = padded.trim().utf8() else fail Problem.name_not_utf8
+  if name.is_empty() { fail Problem.empty_name }
+  if name.bytes.any(byte => byte is 0..=0x1f | 0x7f) { fail Problem.control_in_name }
+  name
+}
+
+// Apart from white space, a good line is empty, a number, or a number with `@` and a name.
 pub spec fn is_good(line: [u8]) -> Bool {
-  line.trim().size == 0 or (parsed_int(line.trim()) is some(n) and -(1 << 63) <= n < 1 << 63)
+  if name_on(line) is some(name) { return is_number(number_on(line)) and is_name(name) }
+  line.trim().size == 0 or is_number(line.trim())
+}
+
+// `parsed_int` is std's definition of one or more decimal digits after an optional sign.
+spec fn is_number(text: [u8]) -> Bool { parsed_int(text) is some(n) and -(1 << 63) <= n < 1 << 63 }
+
+spec fn is_name(text: [u8]) -> Bool {
+  text.size > 0 and is_utf8(text) and every byte in text { byte >= ' ' and byte != 127 }
 }
 
 pub spec fn numbers_on(line: [u8]) -> [Int] {
-  if parsed_int(line.trim()) is some(n) { [n] } else { [] }
+  if parsed_int(number_on(line)) is some(n) { [n] } else { [] }
+}
+
+spec fn number_on(line: [u8]) -> [u8] { line[..line.find('@') else line.size].trim() }
+
+pub spec fn name_on(line: [u8]) -> [u8]? {
+  if line.find('@') is some(at) { line[at + 1..].trim() } else { none }
 }
