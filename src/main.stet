@@ -1,15 +1,31 @@
-// ascent --threshold N [FILE]
+// ascent --threshold N [--stages] [FILE]
 import cli
 import io
 import ./ascent
 import ./report
+import ./stages
 import ./track { BadLine, Track }
 import ./turns { Threshold }
 
 // Totals the climb and descent in a log of elevations, and lists the peaks and valleys it counted.
+//
+// To name a stop, follow its sample with @ and the name. A stage runs from one stop to the next,
+// and the first and last samples are always stops. With -t 5 --stages, the log
+//
+// 1400 @ Car park
+// 1650 @ Col de Balme
+// 1600
+//
+// gives the usual report, and then these stages, which add up exactly to its totals:
+//
+// stage 1 samples 1-2 climb 250 descent 0 low 1400 high 1650: Car park -> Col de Balme
+// stage 2 samples 2-3 climb 0 descent 50 low 1600 high 1650: Col de Balme -> end
+//
+// The arguments are:
 data Options {
   threshold: Threshold,   // how far the track must move back for a change of direction to count
-  file: cli.FileOrDash?,  // one whole number on each line (default: standard input)
+  stages: Bool,           // also print the figures for each stage
+  file: cli.FileOrDash?,  // a whole number on each line, perhaps @ NAME (default: standard input)
 }
 
 Options is cli.Cli { threshold as "-t --threshold", file as "FILE" }
@@ -58,7 +74,15 @@ fn main() -> u8 {
     or result == 3
     or (last read_track(_) returned log
       and last cli.read<Options>(_, _, _, _, _) returned given
-      and io.printed() == report.wording(ascent.measure(log.samples, given.threshold)))
+      and last ascent.measure(_, _) returned measured
+      and measured == ascent.measure(log.samples, given.threshold)
+      and io.printed()
+        == report.wording(measured)
+          + if given.stages {
+            report.stage_wording(stages.split(log.samples, log.named, measured.turns))
+          } else {
+            []
+          })
 
   options = cli.read<Options>("ascent") catch e { return cli.report(e) }
   loaded = read_track(options.file) catch e {
@@ -69,7 +93,12 @@ fn main() -> u8 {
   }
 
   summary = ascent.measure(loaded.samples, options.threshold)
-  io.with_stdout(add => add(report.text(summary))) catch e {
+  var output = report.text(summary)
+  if options.stages {
+    output.add(report.stage_text(stages.split(loaded.samples, loaded.named, summary.turns)))
+  }
+
+  io.with_stdout(add => add(output)) catch e {
     return io.report(3, "ascent: the output is incomplete: {e}")
   }
 

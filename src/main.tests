@@ -101,8 +101,117 @@ test "names don't change the report" with scenarios {
   })
 }
 
+test "the stages follow the usual report" with scenarios {
+  stage_lines = """
+    stage 1 samples 1-4 climb 3 descent 0 low 100 high 104: Car park -> Stile
+    stage 2 samples 4-6 climb 27 descent 0 low 103 high 130: Stile -> Col
+    stage 3 samples 6-11 climb 7 descent 12 low 118 high 130: Col -> Hut
+
+    """
+
+  with_tool(() => {
+    write_file("walk.txt", named_hike)
+    expect run_command("-t 5 --stages walk.txt")
+      == CommandResult { stdout: hike_report + stage_lines }
+  })
+}
+
+test "the way back has the same stages, with climb and descent swapped" with scenarios {
+  log = named_hike.lines().reversed().join("\n") + "\n"
+  expected = """
+    climb 12
+    descent 37
+    peak 125 at sample 2
+    valley 118 at sample 4
+    peak 130 at samples 5-7
+    valley 100 at sample 10
+    stage 1 samples 1-6 climb 12 descent 7 low 118 high 130: Hut -> Col
+    stage 2 samples 6-8 climb 0 descent 27 low 103 high 130: Col -> Stile
+    stage 3 samples 8-11 climb 0 descent 3 low 100 high 104: Stile -> Car park
+
+    """
+
+  with_tool(() => {
+    expect run_command("-t 5 --stages", input: log) == CommandResult { stdout: expected }
+  })
+}
+
+test "stops among the wobbles of a slope below zero share out its climb" with scenarios {
+  log = "-20\n-12\n-20\n-18 @ Spring\n-5 @ Gate\n-10 @ Ford\n-7\n0\n-3\n"
+  expected = """
+    climb 20
+    descent 0
+    valley -20 at samples 1-3
+    peak 0 at sample 8
+    stage 1 samples 1-4 climb 2 descent 0 low -20 high -12: start -> Spring
+    stage 2 samples 4-5 climb 10 descent 0 low -18 high -5: Spring -> Gate
+    stage 3 samples 5-6 climb 0 descent 0 low -10 high -5: Gate -> Ford
+    stage 4 samples 6-9 climb 8 descent 0 low -10 high 0: Ford -> end
+
+    """
+
+  with_tool(() => {
+    expect run_command("--stages -t 10", input: log) == CommandResult { stdout: expected }
+  })
+}
+
+test "a level track has stages that climb nothing, however its names are laid out" with scenarios {
+  log = "50@Hütte\r\n\r\n53\r\n 51\t@  Café @ 2 km \r\n+50 @ Hütte"
+  expected = """
+    climb 0
+    descent 0
+    stage 1 samples 1-3 climb 0 descent 0 low 50 high 53: Hütte -> Café @ 2 km
+    stage 2 samples 3-4 climb 0 descent 0 low 50 high 51: Café @ 2 km -> Hütte
+
+    """
+
+  with_tool(() => {
+    expect run_command("-t 5 --stages", input: log) == CommandResult { stdout: expected }
+  })
+}
+
+test "a stage's figures past 64 bits are printed in full" with scenarios {
+  log = [
+    "-9223372036854775808\n",
+    "9223372036854775806 @ Ledge\n",
+    "9223372036854775807\n",
+    "-9223372036854775808\n",
+  ].join("")
+  expected = """
+    climb 18446744073709551615
+    descent 18446744073709551615
+    valley -9223372036854775808 at sample 1
+    peak 9223372036854775807 at sample 3
+    valley -9223372036854775808 at sample 4
+    stage 1 samples 1-2 climb 18446744073709551614 descent 0 low -9223372036854775808 high 9223372036854775806: start -> Ledge
+    stage 2 samples 2-4 climb 1 descent 18446744073709551615 low -9223372036854775808 high 9223372036854775807: Ledge -> end
+
+    """
+
+  with_tool(() => {
+    expect run_command("-t 1 --stages", input: log) == CommandResult { stdout: expected }
+  })
+}
+
+test "a log with fewer than two samples has no stages" with scenarios {
+  with_tool(() => {
+    expect run_command("-t 5 --stages", input: each("", "7\n", "\n7 @ Hut\n\n"))
+      == CommandResult { stdout: "climb 0\ndescent 0\n" }
+  })
+}
+
+test "the example in the help is what the command prints" with scenarios {
+  with_tool(() => {
+    help = run_command("--help").stdout.lines().map(line => "{line}\n")
+    log = help.filter(line => line[0].is_digit()).join("")
+    shown = help.filter(line => line.starts_with("stage "))
+    expect shown.size == 2
+    expect run_command("-t 5 --stages", input: log).stdout.ends_with(shown.join(""))
+  })
+}
+
 test "a bad name gives an error that says what's wrong, and no figures" with scenarios {
-  command = "-t 5"
+  command = each("-t 5", "-t 5 --stages")
   with_tool(() => {
     expect run_command(command, input: "100\n\n@ Col\n130\n")
       == refusal(1, "line 3: expected one whole number before the @")
