@@ -1,5 +1,5 @@
 // Splits a route at its stops, and gives each stage its share of the climb and the descent.
-import ./heights
+import ./heights { are_in_order }
 import ./track { Stop }
 import ./turns { Turn }
 
@@ -8,6 +8,8 @@ pub data Stage { from: Stop, to: Stop, climb: i128, descent: i128, low: Int, hig
 
 // `found` has the whole track's turns, so the stops have no say in what's counted.
 pub fn split(samples: [Int], named: [Stop], found: [Turn]) -> List<Stage> {
+  proved require are_in_order(samples, found)
+
   if samples.size < 2 { return [] }
 
   counted = heights.counted(samples, found)

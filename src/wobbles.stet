@@ -4,6 +4,7 @@
 // reads one sample at a time and keeps no positions. The meter shows the same climb as `measure`,
 // and it ends a slope in the same state whether or not it saw the samples along the way.
 import ./ascent { measure }
+import ./extremes { highest, lowest }
 import ./hysteresis { are_turns_of, depth, is_leg, is_on_track }
 import ./totals { climb_of }
 import ./turns { Threshold, Turn }
@@ -130,31 +131,6 @@ proof fn slope_is_one_step(samples: [Int], threshold: Threshold, start: Int, end
   } else {
     meter_on_the_way_down(samples, threshold, start, end, end)
   }
-}
-
-// The position of the highest or the lowest sample from `start` to `end`.
-spec fn highest(samples: [Int], start: Int, end: Int) -> Int {
-  claim if 0 <= start <= end < samples.size {
-    start <= result <= end and every at in start..=end { samples[at] <= samples[result] }
-  }
-
-  decreases end
-
-  if not (0 <= start < end < samples.size) { return start }
-  before = highest(samples, start, end - 1)
-  if samples[end] > samples[before] { end } else { before }
-}
-
-spec fn lowest(samples: [Int], start: Int, end: Int) -> Int {
-  claim if 0 <= start <= end < samples.size {
-    start <= result <= end and every at in start..=end { samples[at] >= samples[result] }
-  }
-
-  decreases end
-
-  if not (0 <= start < end < samples.size) { return start }
-  before = lowest(samples, start, end - 1)
-  if samples[end] < samples[before] { end } else { before }
 }
 
 // On the way up, only the highest sample so far has any effect.
