@@ -19,6 +19,7 @@ pub type Track {
   pub readonly named: List<Stop> = [],
   lines_read: Int = 0,
 }
+  claim are_stops_on(@samples.size, @named)
 
 pub fn Track.new() -> Track { Track {} }
 
@@ -102,4 +103,11 @@ spec fn number_on(line: [u8]) -> [u8] { line[..line.find('@') else line.size].tr
 
 pub spec fn name_on(line: [u8]) -> [u8]? {
   if line.find('@') is some(at) { line[at + 1..].trim() } else { none }
+}
+
+// The stops are on a track of `size` samples, in order, and no two are at the same sample.
+pub spec fn are_stops_on(size: Int, stops: [Stop]) -> Bool {
+  (every stop in stops { stop.at < size }) and every later in 0..stops.size {
+    every earlier in 0..later { stops[earlier].at < stops[later].at }
+  }
 }
