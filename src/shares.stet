@@ -3,7 +3,7 @@
 import ./ascent { measure }
 import ./heights { are_heights_of, is_counted_up_to, slope_height }
 import ./hysteresis { are_turns_of, is_leg, is_on_track }
-import ./stages { Stage, are_stages_of, falls, rises, split, stops_of }
+import ./stages { Stage, are_stages_of, falls, is_stop, rises, split, stops_of }
 import ./totals { climb_of, descent_of }
 import ./track { Stop, are_stops_on }
 import ./turns { Threshold, Turn }
@@ -21,6 +21,61 @@ pub proof fn stages_add_up(samples: [Int], named: [Stop], threshold: Threshold) 
     counted = heights.counted(samples, route.turns)
     stages_join(samples, counted, stops_of(named, samples.size - 1), listed, listed.size)
     heights_give_totals(samples, threshold, route.turns, counted)
+  }
+}
+
+// Naming one more sample, `named[index]`, splits one stage there into two that add up to it, and
+// leaves the others as they were. The totals and the turns don't depend on names at all.
+pub proof fn one_more_stop_splits_one_stage(
+  samples: [Int],
+  named: [Stop],
+  threshold: Threshold,
+  index: Size,
+) {
+  require are_stops_on(samples.size, named), index < named.size
+  require 0 < named[index].at < samples.size - 1
+
+  found = measure(samples, threshold).turns
+  before = split(samples, named.without(index), found)
+  after = split(samples, named, found)
+  at = if is_stop(named, 0) { index - 1 } else { index }
+  claim 0 <= at < before.size and after.size == before.size + 1
+  claim after[..at] == before[..at] and after[at + 2..] == before[at + 1..]
+  claim after[at].from == before[at].from and after[at + 1].to == before[at].to
+  claim after[at].to == named[index] and after[at + 1].from == named[index]
+  claim after[at].climb + after[at + 1].climb == before[at].climb
+  claim after[at].descent + after[at + 1].descent == before[at].descent
+
+  last = samples.size - 1
+  prove is_stop(named.without(index), 0) == is_stop(named, 0)
+  prove is_stop(named.without(index), last) == is_stop(named, last)
+  stops = stops_of(named, last)
+  prove if is_stop(named, 0) { named[0].at == 0 }
+  prove if is_stop(named, last) { named[named.size - 1].at == last }
+  prove 0 <= at and at + 2 < stops.size and stops[at + 1] == named[index]
+  prove stops_of(named.without(index), last) == stops.without(at + 1)
+  prove are_stops_on(samples.size, named.without(index))
+  stretches_join(heights.counted(samples, found), stops[at].at, named[index].at, stops[at + 2].at)
+}
+
+// The first and last samples are stops already, so naming one changes nothing but its name.
+pub proof fn naming_an_end_changes_no_figure(
+  samples: [Int],
+  named: [Stop],
+  threshold: Threshold,
+  index: Size,
+) {
+  require are_stops_on(samples.size, named), index < named.size
+  require named[index].at == 0 or named[index].at == samples.size - 1
+
+  found = measure(samples, threshold).turns
+  before = split(samples, named.without(index), found)
+  after = split(samples, named, found)
+  claim after.size == before.size
+  claim every at, stage in after {
+    stage.from.at == before[at].from.at
+      and stage.to.at == before[at].to.at
+      and before[at] == Stage { ..stage, from: before[at].from, to: before[at].to }
   }
 }
 
