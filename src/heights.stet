@@ -12,8 +12,9 @@ pub fn counted(samples: [Int], found: [Turn]) -> List<Int> {
 
   var heights = List<Int>()
   for at, turn in found {
-    invariant heights.size == if at == 0 { 0 } else { found[at - 1].last + 1 }
+    // The heights are done as far as the end of the previous turn.
     invariant every done in 0..at { is_counted_up_to(samples, found, heights, done) }
+    invariant heights.size == if at == 0 { 0 } else { found[at - 1].last + 1 }
 
     if at > 0 { heights.append(slope(samples, found[at - 1], turn)) }
     heights.grow_to(turn.last + 1, turn.elevation)
@@ -37,6 +38,8 @@ fn slope(samples: [Int], from: Turn, to: Turn) -> List<Int> {
   var heights = List<Int>(), reached = from.elevation
   for at in start..to.first {
     invariant heights.size == at - start and reached == reach(samples, from, from.last, at - 1)
+
+    // Until the second pass, each height is just how far the walker from `from` has got.
     invariant every done, height in heights {
       height == reach(samples, from, from.last, start + done)
     }

@@ -47,14 +47,8 @@ pub proof fn one_more_stop_splits_one_stage(
   claim after[at].descent + after[at + 1].descent == before[at].descent
 
   last = samples.size - 1
-  prove is_stop(named.without(index), 0) == is_stop(named, 0)
-  prove is_stop(named.without(index), last) == is_stop(named, last)
   stops = stops_of(named, last)
-  prove if is_stop(named, 0) { named[0].at == 0 }
-  prove if is_stop(named, last) { named[named.size - 1].at == last }
-  prove 0 <= at and at + 2 < stops.size and stops[at + 1] == named[index]
   prove stops_of(named.without(index), last) == stops.without(at + 1)
-  prove are_stops_on(samples.size, named.without(index))
   stretches_join(heights.counted(samples, found), stops[at].at, named[index].at, stops[at + 2].at)
 }
 
@@ -116,10 +110,10 @@ proof fn heights_give_totals(samples: [Int], threshold: Threshold, found: [Turn]
   end = samples.size - 1
   if found.last() is some(final) {
     totals_at_turn(samples, threshold, found, counted, found.size - 1)
+
+    // The heights are flat after the last turn, so that stretch adds nothing.
     one_way(counted, final.last, end)
     stretches_join(counted, 0, final.last, end)
-  } else {
-    one_way(counted, 0, end)
   }
 }
 
@@ -145,9 +139,6 @@ proof fn totals_at_turn(
   } else {
     from = found[index - 1]
     totals_at_turn(samples, threshold, found, counted, index - 1)
-    prove is_on_track(samples, threshold, from) and is_leg(samples, threshold, from, to)
-    prove is_counted_up_to(samples, found, counted, index - 1)
-    prove counted[from.last] == from.elevation and counted[to.last] == to.elevation
     prove every at in from.last..to.last {
       if to.kind is :peak { counted[at] <= counted[at + 1] } else { counted[at] >= counted[at + 1] }
     } by {

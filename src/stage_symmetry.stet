@@ -1,10 +1,9 @@
 // Proves that reversing a log mirrors its stages. The turns are mirrored, so the counted heights
 // are the same in the opposite order, and each rise between them becomes a fall.
 import ./ascent { measure }
-import ./extremes { highest, lowest }
-import ./heights { are_heights_of, are_in_order, is_counted_up_to, slope_height }
-import ./stages { Stage, are_stages_of, falls, is_measured, is_stop, rises, split, stops_of }
-import ./symmetry { are_mirrors, is_mirror }
+import ./heights { are_heights_of, are_in_order, is_counted_up_to }
+import ./stages { Stage, are_stages_of, falls, is_stop, rises, split, stops_of }
+import ./symmetry { are_mirrors }
 import ./track { Stop, are_stops_on }
 import ./turns { Threshold, Turn }
 import ./shares
@@ -36,7 +35,6 @@ pub proof fn the_way_back_has_the_same_stages(
     counted_back = heights.counted(samples.reversed(), found_back)
     ascent.the_way_back_is_a_mirror_image(samples, threshold)
     heights_are_mirrored(samples, found, found_back, counted, counted_back)
-    stops_are_mirrored(samples.size - 1, named, named_back)
     stages_are_mirrored(
       samples,
       counted,
@@ -69,19 +67,6 @@ spec fn are_same_places(size: Int, named: [Stop], stops: [Stop], images: [Stop])
   }
 }
 
-proof fn stops_are_mirrored(last: Size, named: [Stop], named_back: [Stop]) {
-  require last > 0, named_back.size == named.size
-  require every at, stop in named_back {
-    stop.at == last - named[named.size - 1 - at].at and stop.name == named[named.size - 1 - at].name
-  }
-
-  claim are_same_places(last + 1, named, stops_of(named, last), stops_of(named_back, last))
-
-  prove every at, stop in named { named_back[named.size - 1 - at].at == last - stop.at }
-  prove is_stop(named_back, 0) == is_stop(named, last)
-  prove is_stop(named_back, last) == is_stop(named, 0)
-}
-
 proof fn stages_are_mirrored(
   samples: [Int],
   counted: [Int],
@@ -100,7 +85,6 @@ proof fn stages_are_mirrored(
   } by {
     original = out[out.size - 1 - at]
     rises_become_falls(counted, original.from.at, original.to.at)
-    extremes_are_kept(samples, original.from.at, original.to.at)
   }
 }
 
@@ -119,18 +103,6 @@ proof fn rises_become_falls(counted: [Int], first: Int, last: Int) {
   }
 }
 
-proof fn extremes_are_kept(samples: [Int], first: Int, last: Int) {
-  require 0 <= first <= last < samples.size
-
-  back = samples.reversed()
-  end = samples.size - 1
-  claim back[highest(back, end - last, end - first)] == samples[highest(samples, first, last)]
-  claim back[lowest(back, end - last, end - first)] == samples[lowest(samples, first, last)]
-
-  prove back[end - highest(samples, first, last)] == samples[highest(samples, first, last)]
-  prove back[end - lowest(samples, first, last)] == samples[lowest(samples, first, last)]
-}
-
 proof fn heights_are_mirrored(
   samples: [Int],
   found: [Turn],
@@ -145,7 +117,6 @@ proof fn heights_are_mirrored(
   claim counted_back == counted.reversed()
 
   if found.size > 0 {
-    prove is_counted_up_to(samples.reversed(), images, counted_back, 0)
     prove every at in 0..samples.size { counted[at] == counted_back[samples.size - 1 - at] } by {
       if at <= found[found.size - 1].last {
         height_is_mirrored(samples, found, images, counted, counted_back, found.size - 1, at)
@@ -174,17 +145,10 @@ proof fn height_is_mirrored(
   decreases index
 
   image = found.size - 1 - index
-  prove is_mirror(samples.size, found[index], images[image])
   prove is_counted_up_to(samples, found, counted, index)
-  prove is_counted_up_to(samples.reversed(), images, counted_back, image)
   if index > 0 and at <= found[index - 1].last {
     height_is_mirrored(samples, found, images, counted, counted_back, index - 1, at)
   } else if index > 0 and at < found[index].first {
-    prove is_mirror(samples.size, found[index - 1], images[image + 1])
     prove is_counted_up_to(samples.reversed(), images, counted_back, image + 1)
-    extremes_are_kept(samples, found[index - 1].last, at)
-    extremes_are_kept(samples, at, found[index].first)
-    prove slope_height(samples, found[index - 1], found[index], at)
-      == slope_height(samples.reversed(), images[image], images[image + 1], samples.size - 1 - at)
   }
 }

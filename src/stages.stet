@@ -31,8 +31,6 @@ pub fn split(samples: [Int], named: [Stop], found: [Turn]) -> List<Stage> {
   stops = with_ends(named, samples.size - 1)
   var stages = List<Stage>()
   for at in 1..stops.size {
-    invariant are_stages_of(samples, counted, stops[..at], stages)
-
     stages.push(stage_between(samples, counted, stops[at - 1], stops[at]))
   }
 
@@ -60,7 +58,8 @@ fn stage_between(samples: [Int], counted: [Int], from: Stop, to: Stop) -> Stage 
   var climb: i128 = 0, descent: i128 = 0, low = samples[from.at], high = samples[from.at]
   for at in from.at..to.at {
     invariant climb == rises(counted, from.at, at) and descent == falls(counted, from.at, at)
-    invariant climb + descent <= (at - from.at) * (1 << 64)
+
+    // The lowest and highest readings include the one at `at`.
     invariant low == samples[lowest(samples, from.at, at)]
     invariant high == samples[highest(samples, from.at, at)]
 
