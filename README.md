@@ -1,7 +1,8 @@
 # ascent
 
 Totals the climb and descent in a log of noisy elevations, ignoring small wobbles. Reversing the log
-swaps the two totals exactly, so one run gives the figures for walking a route either way.
+swaps the two totals exactly, so one run gives the figures for walking a route either way. It can
+also give figures for each stage of the route, which add up exactly to the totals.
 
 ## Running it
 `stet build` writes the program to tmp/main.
@@ -18,9 +19,34 @@ To read a file, name it: `tmp/main -t 5 hike.txt`. The input has one whole numbe
 to 64 bits, and blank lines are skipped. Samples are numbered from 1. The threshold is in the same
 unit as the samples, and is at least 1, which counts every change.
 
-It exits with 1 for a line that isn't a whole number, with 2 for a wrong option or input that can't
+It exits with 1 for a line with a bad number or name, with 2 for a wrong option or input that can't
 be read or changes meanwhile, and with 3 if the output can't be written. If the output's reader goes
 away, as after `| head`, it ends quietly with 141.
+
+## Names and stages
+To name a stop, follow its sample with `@` and the name. `--stages` then adds a line for each stage
+after the usual report. Without that option, names are checked but change nothing.
+
+    $ printf '%s\n' '102 @ Car park' 100 104 '103 @ Stile' 130 '128 @ Col' 130 118 119 125 122 > walk.txt
+    $ tmp/main -t 5 --stages walk.txt
+    climb 37
+    descent 12
+    valley 100 at sample 2
+    peak 130 at samples 5-7
+    valley 118 at sample 8
+    peak 125 at sample 10
+    stage 1 samples 1-4 climb 3 descent 0 low 100 high 104: Car park -> Stile
+    stage 2 samples 4-6 climb 27 descent 0 low 103 high 130: Stile -> Col
+    stage 3 samples 6-11 climb 7 descent 12 low 118 high 130: Col -> end
+
+- The name is all that follows the first `@`, without white space at its ends. White space around
+  the `@` is optional, and names may repeat.
+- A line is bad if it has `@` without one whole number before it, or if its name is empty, isn't
+  valid UTF-8, or holds an ASCII control character, tabs included.
+- The stops are the first sample, the last, and every named one. Unless they're named, the first is
+  called `start` and the last `end`.
+- A stage runs from one stop to the next, and includes both. `low` and `high` are its lowest and
+  highest readings, as logged. A log with fewer than two samples has no stages.
 
 ## How it counts
 - A high point is a peak, and a low point a valley, once the track has moved back from it by at
@@ -31,6 +57,18 @@ away, as after `| head`, it ends quietly with 141.
 - A track that never moves a whole threshold, or is empty, has totals of 0 and no peaks or valleys.
 - A peak or valley that's flat, or is tied with only wobbles in between, is listed once, from its
   first sample to its last.
+
+For the stages, the peaks and valleys are still found on the whole track. Each sample then has a
+*counted height*:
+- From a peak's or valley's first sample to its last, it's that one's elevation. So it is before the
+  first one listed, and after the last.
+- Any other sample is on a slope between a valley and a peak. Take the highest reading from it to
+  the valley, and the lowest from it to the peak, ends included. Its counted height is the mean of
+  those two, rounded down. On a slope without wobbles, that's the reading itself.
+
+A stage's climb and descent are the sums of its rises and falls in counted height. So a stage may
+climb less than the threshold, as its share of a longer hill, like stage 1 above. If there are no
+peaks or valleys, every stage has climb 0 and descent 0.
 
 ## What's proved
 All of this assumes that there's enough memory, since the track and its report are held there.
@@ -50,10 +88,21 @@ All of this assumes that there's enough memory, since the track and its report a
 - If any sample is at least the threshold above an earlier one, the climb is at least that rise.
 - The counting always finishes, and never overflows or crashes.
 
+**Stages,** for every list of samples, every threshold and every choice of stops:
+- The stops, the counted heights and each stage's figures are the ones described above.
+  src/heights.stet and src/stages.stet have the exact definitions.
+- The stages' climbs add up exactly to the route's climb, and their descents to its descent. No
+  climb or descent is negative.
+- Reversing the samples and their names gives the same stages in the opposite order, each with its
+  climb and descent swapped exactly, and the same low and high.
+- Naming one more sample splits one stage into two that add up to it, and leaves the other stages
+  as they were. Naming the first or the last sample changes no figure.
+- Working out the stages always finishes, and never overflows or crashes.
+
 **Reading:**
-- A line is refused exactly when, apart from white space at its ends, it's neither empty nor one
-  whole number that fits in 64 bits. Any other line adds just its number, if it has one, to the end
-  of the track.
+- A line is refused exactly when, apart from white space, it isn't empty, or one whole number that
+  fits in 64 bits, or such a number with `@` and a good name. Any other line adds just its number,
+  if it has one, to the end of the track, and gives its name, if it has one, to just that sample.
 - If a line is refused, or a failed read or a changed file is noticed, nothing is printed on
   standard output, and the exit code isn't 0.
 
@@ -61,13 +110,14 @@ All of this assumes that there's enough memory, since the track and its report a
 - Once a log has been read, the command prints exactly the report for the samples that were read
   and the threshold that was given, and returns 0, or else the output fails and it returns 3. The
   report has both totals in full, even past 64 bits, and then every peak and valley in order.
-  `wording` in src/report.stet has the exact text.
+  Names have no effect on that part. With `--stages`, and only then, a line for each stage follows.
+  `wording` and `stage_wording` in src/report.stet have the exact text.
 
 ## What's only tested
 The proofs start from the parsed options and from single lines, and stop where the report is handed
 to standard output. Those on reading and printing cover the runs that aren't ended early, as by a
 crash or a closed pipe. These jobs are only tested:
-- Parsing the options, and refusing bad ones.
+- Parsing the options, refusing bad ones, and the help's example.
 - Opening the input, splitting it into lines, and passing each one on, whole and in order. That's
   tested on generated logs, with each kind of line ending and a bad line anywhere.
 - Noticing that a read has failed. That's tested with standard input that breaks off at each byte, a
@@ -77,5 +127,6 @@ crash or a closed pipe. These jobs are only tested:
 - The error messages, the line number in them, and which of 1 and 2 is the exit code.
 - Noticing that the output was lost, as on a full disk or a closed pipe.
 
-The counting is also compared with a slow model, generated reports are read back, and the built
-program is run on tracks of up to two million samples.
+The counting and the counted heights are also compared with slow models, and generated reports are
+read back. The built program is run on tracks of up to two million samples, and on a slope of a
+million that are all named, which takes under a second.
