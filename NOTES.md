@@ -1,8 +1,10 @@
 # Notes
 
 ## Open questions about the spec
-- **Is white space outside ASCII trimmed from a name?** We trim just what's trimmed from a number:
-  spaces, tabs, form feeds and CRs. So a no-break space stays in a name, and can be all of it.
+- **With `--round`, may the stages stop adding up?** The ticket asks for each stage's nearest
+  multiple, but at `--round 10`, two stages of 14 would then be 10 and 10 on a route of 30. That
+  breaks rules 8 and 10, which the ticket doesn't lift, so we keep them and print 10 and 20 (see
+  "Other rules"). The cost is that a stage may get the multiple on the far side of its exact figure.
 
 ## Rules that must always hold
 1. Walking a track the other way swaps its climb and its descent exactly, and gives the same peaks
@@ -11,7 +13,8 @@
 3. A hill at least as high as the threshold counts in full, however tiny its steps are.
 4. A change of direction counts exactly when the track has moved back from a high or a low point
    by at least the threshold.
-5. The totals are exactly the rises and the falls between the peaks and valleys that are listed.
+5. The totals are exactly the rises and the falls between the peaks and valleys that are listed,
+   until `--round` rounds them. Rules 2 to 4 are also about the counting, which comes first.
 6. A log with a line that can't be read gives an error, and never a figure.
 7. The figures for a file are for one whole version of it, and never for parts of two.
 8. The stages' climbs add up exactly to the route's climb, and their descents to its descent,
@@ -20,8 +23,16 @@
    swapped exactly.
 10. Naming one more stop only splits one stage into two that add up to it. It changes no other
     stage's figures, and no total, peak or valley.
+11. With `--round N`, every climb and descent printed is a multiple of N, and is less than N from
+    the exact figure. Rules 1, 8, 9 and 10 hold for the rounded figures too.
+12. `--round` changes nothing in the report but the climbs and descents, and `--round 1` nothing at
+    all.
 
 ## Other rules
+- With `--round N`, the route's climb and descent go to the nearest multiple of N, and a half goes
+  up. So, at each stop, do the climb so far and the descent still to come, and a stage's figures are
+  the differences between its two stops. That gives every stage its own nearest multiple, unless
+  those would break rule 8 or 10, on this log or on the way to it from one with fewer names.
 - Small swings at the ends aren't counted, even on a circular walk. At a threshold of 5, the loop
   50 54 0 100 46 50 has a climb of 100 and a descent of 108.
 - Nothing is smoothed, so one high reading on a summit raises that summit. At a threshold of 5, the
@@ -33,7 +44,8 @@
 - Unless they're named, the first sample is `start` and the last is `end`, in a reversed log too.
 - If a line's number and its name are both bad, the message is about the number.
 - A name is printed as it's written, even if it holds `->`, `:` or a control character outside ASCII.
-- If the threshold is given twice, the last one is used.
+- White space outside ASCII, such as a no-break space, stays in a name, and can be all of it.
+- If the threshold or `--round` is given twice, the last one is used, and the first isn't checked.
 - Reading stops at the first bad line, so only that one is reported.
 - A number may have a plus sign, leading zeros, and spaces, tabs, form feeds or CRs around it. Lines
   end in LF or CR LF, and a byte-order mark at the start is ignored.
