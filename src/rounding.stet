@@ -1,5 +1,6 @@
 // Rounds climbs and descents for print, once the counting is done.
 import ./ascent { Summary }
+import ./stages { Stage }
 
 pub type Step = Int where it >= 1, "must be at least 1"
 
@@ -16,6 +17,26 @@ pub fn totals(take summary: Summary, step: Step) -> Summary {
   claim terminates
 
   Summary { ..summary, climb: round(summary.climb, step), descent: round(summary.descent, step) }
+}
+
+// Stages that were rounded one by one wouldn't add up to the route. So what's rounded is a running
+// total at each stop, which the other stops have no say in, and a stage gets the difference. Climb
+// runs from the start and descent from the end, so that the way back rounds the same numbers.
+pub fn shares(take listed: List<Stage>, step: Step) -> List<Stage> {
+  var climb = Tally {}, descent = Tally {}
+  for edit stage in listed { stage.climb = climb.add(stage.climb, step) }
+  for edit stage in reverse listed { stage.descent = descent.add(stage.descent, step) }
+  listed
+}
+
+type Tally { exact: i128 = 0, rounded: i128 = 0 }
+
+// Returns how much the rounded total grows.
+fn Tally.add(edit self, figure: i128, step: Step) -> i128 {
+  before = @rounded
+  @exact += figure
+  @rounded = round(@exact, step)
+  @rounded - before
 }
 
 fn round(figure: i128, step: Step) -> i128 {
