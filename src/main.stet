@@ -1,8 +1,9 @@
-// ascent --threshold N [--stages] [FILE]
+// ascent --threshold N [--stages] [--round N] [FILE]
 import cli
 import io
 import ./ascent
 import ./report
+import ./rounding
 import ./stages
 import ./track { BadLine, Track }
 import ./turns { Threshold }
@@ -21,10 +22,15 @@ import ./turns { Threshold }
 // stage 1 samples 1-2 climb 250 descent 0 low 1400 high 1650: Car park -> Col de Balme
 // stage 2 samples 2-3 climb 0 descent 50 low 1600 high 1650: Col de Balme -> end
 //
+// With --round 10, a climb or descent of 936 is printed as 940, 25 as 30, and 4 as 0. Peaks,
+// valleys, low and high stay as logged. The stages still add up to the totals, so one may be
+// rounded the other way: two that climb 14 each are printed as 10 and 20, for a total of 30.
+//
 // The arguments are:
 data Options {
-  threshold: Threshold,   // how far the track must move back for a change of direction to count
-  stages: Bool,           // also print the figures for each stage
+  threshold: Threshold,  // how far the track must move back for a change of direction to count
+  stages: Bool,  // also print the figures for each stage
+  round: rounding.Step = 1,  // print each climb and descent as a multiple of N
   file: cli.FileOrDash?,  // a whole number on each line, perhaps @ NAME (default: standard input)
 }
 
@@ -64,7 +70,7 @@ fn main() -> u8 {
   claim after cli.read<Options>(_, _, _, _, _) returned given { read_track(given.file) called }
   claim read_track.calls.size <= 1
 
-  // A log that was read gets its report, for the threshold that was given, and nothing else. Only
+  // A log that was read gets its report, for the options that were given, and nothing else. Only
   // a failure to write it can get in the way.
   claim if read_track returned _ {
     result == if io.with_stdout failed { 3 } else { 0 }
@@ -77,9 +83,11 @@ fn main() -> u8 {
       and last ascent.measure(_, _) returned measured
       and measured == ascent.measure(log.samples, given.threshold)
       and io.printed()
-        == report.wording(measured)
+        == report.wording(rounding.totals(measured, given.round))
           + if given.stages {
-            report.stage_wording(stages.split(log.samples, log.named, measured.turns))
+            report.stage_wording(
+              rounding.shares(stages.split(log.samples, log.named, measured.turns), given.round)
+            )
           } else {
             []
           })
@@ -92,10 +100,11 @@ fn main() -> u8 {
     }
   }
 
-  summary = ascent.measure(loaded.samples, options.threshold)
+  summary = rounding.totals(ascent.measure(loaded.samples, options.threshold), options.round)
   var output = report.text(summary)
   if options.stages {
-    output.add(report.stage_text(stages.split(loaded.samples, loaded.named, summary.turns)))
+    exact = stages.split(loaded.samples, loaded.named, summary.turns)
+    output.add(report.stage_text(rounding.shares(exact, options.round)))
   }
 
   io.with_stdout(add => add(output)) catch e {

@@ -23,6 +23,9 @@ pub fn totals(take summary: Summary, step: Step) -> Summary {
 // total at each stop, which the other stops have no say in, and a stage gets the difference. Climb
 // runs from the start and descent from the end, so that the way back rounds the same numbers.
 pub fn shares(take listed: List<Stage>, step: Step) -> List<Stage> {
+  // The passes would change nothing, and would slow down a long report.
+  if step == 1 { return listed }
+
   var climb = Tally {}, descent = Tally {}
   for edit stage in listed { stage.climb = climb.add(stage.climb, step) }
   for edit stage in reverse listed { stage.descent = descent.add(stage.descent, step) }

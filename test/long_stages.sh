@@ -40,3 +40,26 @@ awk '/^stage/ { print $6, $8, $10, $12, $13, $15 }' forward > expected
 backward < walk | timeout 30 "$PROGRAM" -t 20 --stages > back
 awk '/^stage/ { print $8, $6, $10, $12, $15, $13 }' back | backward > actual
 cmp expected actual
+
+# Rounded stages add up to the rounded totals, and are the same on the way back.
+timeout 30 "$PROGRAM" -t 20 --stages --round 10 walk > rounded
+awk 'NR <= 2 { print $1, int(($2 + 5) / 10) * 10 }' forward > expected
+head -n 2 rounded | diff expected -
+awk '/^stage/ { up += $6; down += $8 } END { print "climb " up; print "descent " down }' rounded > actual
+diff expected actual
+
+awk '/^stage/ { print $6, $8 }' rounded > expected
+backward < walk | timeout 30 "$PROGRAM" -t 20 --stages --round 10 > back
+awk '/^stage/ { print $8, $6 }' back | backward > actual
+cmp expected actual
+
+# Word for word, the report is the exact one, but for multiples of 10 that are less than 10 away.
+paste forward rounded | awk -F '\t' '{
+  words = split($1, exact, " ")
+  if (split($2, shown, " ") != words) exit 1
+  for (i = 1; i <= words; i++) {
+    if (exact[i - 1] == "climb" || exact[i - 1] == "descent") {
+      if (shown[i] % 10 != 0 || (shown[i] - exact[i]) ^ 2 >= 100) exit 1
+    } else if (shown[i] != exact[i]) exit 1
+  }
+}'
