@@ -4,6 +4,7 @@ import io
 import ./ascent
 import ./report
 import ./rounding
+import ./shares
 import ./stages
 import ./track { BadLine, Track }
 import ./turns { Threshold }
@@ -103,6 +104,7 @@ fn main() -> u8 {
   summary = rounding.totals(ascent.measure(loaded.samples, options.threshold), options.round)
   var output = report.text(summary)
   if options.stages {
+    proof shares.stages_add_up(loaded.samples, loaded.named, options.threshold)
     exact = stages.split(loaded.samples, loaded.named, summary.turns)
     output.add(report.stage_text(rounding.shares(exact, options.round)))
   }
