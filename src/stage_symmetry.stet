@@ -47,7 +47,7 @@ pub proof fn the_way_back_has_the_same_stages(
   }
 }
 
-spec fn is_walked_back(size: Int, named: [Stop], stage: Stage, image: Stage) -> Bool {
+pub spec fn is_walked_back(size: Int, named: [Stop], stage: Stage, image: Stage) -> Bool {
   is_same_place(size, named, stage.to, image.from)
     and is_same_place(size, named, stage.from, image.to)
     and image.climb == stage.descent
