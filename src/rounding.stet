@@ -140,7 +140,4 @@ pub proof fn running_totals_step(exact: [Stage], at: Int) {
   claim descent_from(exact, at) == descent_from(exact, at + 1) + exact[at].descent
   claim 0 <= climb_before(exact, at + 1) <= max_figure
   claim 0 <= descent_from(exact, at) <= max_figure
-
-  sum_join(exact[..at + 1], exact[at + 1..], stage => stage.climb)
-  sum_join(exact[..at], exact[at..], stage => stage.descent)
 }
