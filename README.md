@@ -48,6 +48,27 @@ after the usual report. Without that option, names are checked but change nothin
 - A stage runs from one stop to the next, and includes both. `low` and `high` are its lowest and
   highest readings, as logged. A log with fewer than two samples has no stages.
 
+## Rounding for print
+`--round N` prints each climb and descent as a multiple of N. Like the threshold, N is a whole number
+in the samples' unit, and is at least 1, which changes nothing.
+
+    $ printf '%s\n' 1400 '1414 @ Gate' 1428 1403 | tmp/main -t 5 --stages --round 10
+    climb 30
+    descent 30
+    valley 1400 at sample 1
+    peak 1428 at sample 3
+    valley 1403 at sample 4
+    stage 1 samples 1-2 climb 10 descent 0 low 1400 high 1414: start -> Gate
+    stage 2 samples 2-4 climb 20 descent 30 low 1403 high 1428: Gate -> end
+
+- The route's totals go to the nearest multiple, and a half goes up, like the descent of 25 above.
+- The stages still add up exactly to those totals. For that, a stage may get the multiple on the
+  far side of its exact figure, which is always less than N away. Both stages above climb 14.
+- To be exact, the climb so far and the descent still to come are rounded at each stop, like the
+  totals, and a stage gets the differences between its two stops.
+- Rounding comes after the counting. Peaks, valleys, `low` and `high` stay as logged, so a rounded
+  total may be a little more or less than the sum between the peaks and valleys.
+
 ## How it counts
 - A high point is a peak, and a low point a valley, once the track has moved back from it by at
   least the threshold. The totals are the rises and falls between them.
@@ -99,6 +120,19 @@ All of this assumes that there's enough memory, since the track and its report a
   as they were. Naming the first or the last sample changes no figure.
 - Working out the stages always finishes, and never overflows or crashes.
 
+**Rounding,** for every list of samples, every threshold, every choice of stops and every N. The
+figures under Counting and Stages are the exact ones, from before it.
+- The rounded totals and stages are the ones described above. src/rounding.stet has the exact
+  definitions.
+- Every rounded climb and descent is a multiple of N, is less than N from the exact figure, and
+  isn't negative. Nothing else in the report changes, and if N is 1, nothing does.
+- The rounded stages add up exactly to the rounded totals.
+- Reversing the samples and their names swaps the rounded totals, and gives the same stages in the
+  opposite order, each with its rounded climb and descent swapped.
+- Naming one more sample, between the first and the last, splits one rounded stage into two that
+  add up to it, and leaves the other stages as they were.
+- Rounding always finishes, and never overflows or crashes.
+
 **Reading:**
 - A line is refused exactly when, apart from white space, it isn't empty, or one whole number that
   fits in 64 bits, or such a number with `@` and a good name. Any other line adds just its number,
@@ -108,16 +142,16 @@ All of this assumes that there's enough memory, since the track and its report a
 
 **Printing:**
 - Once a log has been read, the command prints exactly the report for the samples that were read
-  and the threshold that was given, and returns 0, or else the output fails and it returns 3. The
-  report has both totals in full, even past 64 bits, and then every peak and valley in order.
-  Names have no effect on that part. With `--stages`, and only then, a line for each stage follows.
-  `wording` and `stage_wording` in src/report.stet have the exact text.
+  and the threshold and rounding that were given, and returns 0, or else the output fails and it
+  returns 3. The report has both totals in full, even past 64 bits, and then every peak and valley
+  in order. Names have no effect on that part. With `--stages`, and only then, a line for each stage
+  follows. `wording` and `stage_wording` in src/report.stet have the exact text.
 
 ## What's only tested
 The proofs start from the parsed options and from single lines, and stop where the report is handed
 to standard output. Those on reading and printing cover the runs that aren't ended early, as by a
 crash or a closed pipe. These jobs are only tested:
-- Parsing the options, refusing bad ones, and the help's example.
+- Parsing the options, refusing bad ones, taking N as 1 without `--round`, and the help's examples.
 - Opening the input, splitting it into lines, and passing each one on, whole and in order. That's
   tested on generated logs, with each kind of line ending and a bad line anywhere.
 - Noticing that a read has failed. That's tested with standard input that breaks off at each byte, a
