@@ -32,7 +32,8 @@
 - With `--round N`, the route's climb and descent go to the nearest multiple of N, and a half goes
   up. So, at each stop, do the climb so far and the descent still to come, and a stage's figures are
   the differences between its two stops. That gives every stage its own nearest multiple, unless
-  those would break rule 8 or 10, on this log or on the way to it from one with fewer names.
+  those would break rule 8 or 10. At `--round 10`, climbs of 6 and 7 are printed as 10 and 0 by
+  rule 8. So climbs of 3, 3 and 7, with one more stop, are 0, 10 and 0 by rule 10.
 - Small swings at the ends aren't counted, even on a circular walk. At a threshold of 5, the loop
   50 54 0 100 46 50 has a climb of 100 and a descent of 108.
 - Nothing is smoothed, so one high reading on a summit raises that summit. At a threshold of 5, the

@@ -151,7 +151,8 @@ figures under Counting and Stages are the exact ones, from before it.
 The proofs start from the parsed options and from single lines, and stop where the report is handed
 to standard output. Those on reading and printing cover the runs that aren't ended early, as by a
 crash or a closed pipe. These jobs are only tested:
-- Parsing the options, refusing bad ones, taking N as 1 without `--round`, and the help's examples.
+- Parsing the options, refusing bad ones, taking N as 1 without `--round`, and the help's example
+  of stages.
 - Opening the input, splitting it into lines, and passing each one on, whole and in order. That's
   tested on generated logs, with each kind of line ending and a bad line anywhere.
 - Noticing that a read has failed. That's tested with standard input that breaks off at each byte, a
