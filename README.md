@@ -62,8 +62,9 @@ in the samples' unit, and is at least 1, which changes nothing.
     stage 2 samples 2-4 climb 20 descent 30 low 1403 high 1428: Gate -> end
 
 - The route's totals go to the nearest multiple, and a half goes up, like the descent of 25 above.
-- The stages still add up exactly to those totals. For that, a stage may get the multiple on the
-  far side of its exact figure, which is always less than N away. Both stages above climb 14.
+- The stages still add up exactly to those totals. Each is rounded up or down, and not always to the
+  nearer multiple: both stages above climb 14. That can happen even where the nearer ones would add
+  up, and a stage can be printed with more climb than one that really climbs more.
 - To be exact, the climb so far and the descent still to come are rounded at each stop, like the
   totals, and a stage gets the differences between its two stops.
 - Rounding comes after the counting. Peaks, valleys, `low` and `high` stay as logged, so a rounded
@@ -92,7 +93,8 @@ climb less than the threshold, as its share of a longer hill, like stage 1 above
 peaks or valleys, every stage has climb 0 and descent 0.
 
 ## What's proved
-All of this assumes that there's enough memory, since the track and its report are held there.
+All of this assumes that there's enough memory, since the track and its report are held there. The
+rules under Counting and Stages are about the exact figures, before any rounding.
 
 **Counting,** for every list of samples and every threshold:
 - Reversing the samples swaps the totals exactly, and gives the same peaks and valleys in the
@@ -120,10 +122,9 @@ All of this assumes that there's enough memory, since the track and its report a
   as they were. Naming the first or the last sample changes no figure.
 - Working out the stages always finishes, and never overflows or crashes.
 
-**Rounding,** for every list of samples, every threshold, every choice of stops and every N. The
-figures under Counting and Stages are the exact ones, from before it.
-- The rounded totals and stages are the ones described above. src/rounding.stet has the exact
-  definitions.
+**Rounding,** for every list of samples, every threshold, every choice of stops and every N:
+- The route's totals go to the nearest multiple of N, and a half goes up. The stages are rounded as
+  described above, so not always to the nearest. src/rounding.stet has the exact definitions.
 - Every rounded climb and descent is a multiple of N, is less than N from the exact figure, and
   isn't negative. Nothing else in the report changes, and if N is 1, nothing does.
 - The rounded stages add up exactly to the rounded totals.
@@ -141,11 +142,11 @@ figures under Counting and Stages are the exact ones, from before it.
   standard output, and the exit code isn't 0.
 
 **Printing:**
-- Once a log has been read, the command prints exactly the report for the samples that were read
-  and the threshold and rounding that were given, and returns 0, or else the output fails and it
-  returns 3. The report has both totals in full, even past 64 bits, and then every peak and valley
-  in order. Names have no effect on that part. With `--stages`, and only then, a line for each stage
-  follows. `wording` and `stage_wording` in src/report.stet have the exact text.
+- Once a log has been read, the command prints exactly the report for those samples and the given
+  options, and exits with 0. The one exception is a failed write, when it exits with 3.
+- The report has both totals in full, even past 64 bits, and then every peak and valley in order.
+  Names have no effect on that part. With `--stages`, and only then, a line for each stage follows.
+  `wording` and `stage_wording` in src/report.stet have the exact text.
 
 ## What's only tested
 The proofs start from the parsed options and from single lines, and stop where the report is handed
@@ -153,12 +154,13 @@ to standard output. Those on reading and printing cover the runs that aren't end
 crash or a closed pipe. These jobs are only tested:
 - Parsing the options, refusing bad ones, taking N as 1 without `--round`, and the help's example
   of stages.
-- Opening the input, splitting it into lines, and passing each one on, whole and in order. That's
-  tested on generated logs, with each kind of line ending and a bad line anywhere.
+- Opening the input, splitting it into lines, and building the track from all of them, whole and in
+  order. That's tested on generated logs, with each kind of line ending and a bad line anywhere.
 - Noticing that a read has failed. That's tested with standard input that breaks off at each byte, a
   disk that fails at each call, and a file that's cut short while it's being read.
 - Noticing that a file changed while it was being read. That's tested with generated logs that are
-  overwritten, added to or emptied at each file operation.
+  overwritten, added to or emptied at each file operation. A change is missed if it keeps the file's
+  size and time, or if the file is on standard input and is partly read already or open for writing.
 - The error messages, the line number in them, and which of 1 and 2 is the exit code.
 - Noticing that the output was lost, as on a full disk or a closed pipe.
 
