@@ -35,3 +35,41 @@ NOTES.md names each of these, so none is counted as a bug. Each can put a mislea
 
 Harmless: if the help can't be written, as in `ascent --help > /dev/full`, the exit code is 101, where
 README.md gives 3 for output. A report that can't be written does give 3.
+
+## 2027-01-06, at 9c23260 (a second look, where the first didn't go)
+**No bug found.** Tried on the built program:
+- About 60 command lines, with misspelled options, missing values, two files, `-` and `--`, paths
+  through a link and `..`, and file names that look like options or aren't UTF-8.
+- A log with a byte-order mark, CR LF and names outside ASCII, split at every byte in a pipe, and
+  laid across each power of two from 4 KB to 1 MB in a file.
+- Non-blocking pipes, a stalled reader, a socket that's reset, a terminal that hangs up, a limit on
+  the output's size, and signals during the read and the write. No failure exited with 0.
+- 36,000 runs against a writer that kept replacing the log, by a rename or by one write. None mixed
+  two versions. A `chmod`, a new link or a rename during a run isn't mistaken for a change.
+- Every track of two to six samples from 0 to 3, at thresholds of 2 and 3. Reversing it swaps the
+  figures, doubling each sample keeps the totals, and moving it below zero keeps the stages' climbs
+  and descents. A higher threshold never adds climb, and no step counts for more than was logged.
+- Ten million peaks and valleys (1.8 s), 100 million samples (4 s, 760 MB), a file and a report of
+  over 4 GB each, and a bad line whose number is past 32 bits.
+
+### For the owner to decide
+Each follows from a rule in NOTES.md, so none is counted as a bug. Each gives a wrong figure with
+exit 0 and no warning. The first review's points still stand.
+
+1. **A log that's still being recorded can get a large false descent.** A buffered writer pauses in
+   the middle of a number, and the file doesn't change during the short run, so nothing is refused.
+   With 2,000 lines of `1400` in `flat`, start `{ cat flat; sleep 2; } | sed -n p > live &`. A second
+   later the file ends in `14`, and `ascent -t 5 live` gives a descent of 1386. The finished log has 0.
+2. **Joining two logs can swallow a sample into a name.** Take `1400`, `1650 @ Hut` with no last line
+   ending, and `1900`, `1700`. Through `cat`, at `-t 5`, they give climb 300 and descent 0, where the
+   walk has 500 and 200. Unlike two numbers that run together, these figures look plausible. The only
+   sign is a stop called `Hut1900`, and only with `--stages`.
+3. **Two more ways to get figures for parts of two versions,** despite rule 7, with no tampering with
+   the file's time. Both are unlikely for a hiker's log.
+   - Ten lines of `1000` are being overwritten in place with `2000`, and the writer pauses after five.
+     A run during the pause gives a descent of 1000, where both versions have 0.
+   - A writer has a long log of `1000`s mapped in memory, and has written to its first and last pages
+     already. During a run it sets the first and last lines to `2000`, which leaves the file's time
+     alone. The program gives climb 1000 and descent 0, where the versions have 0 and 0, or 1000 and 1000.
+
+A warning on standard error when the last line has no line ending would show the first of these.
