@@ -1,10 +1,7 @@
 # Notes
 
 ## Open questions about the spec
-- **With `--round`, may the stages stop adding up?** The ticket asks for each stage's nearest
-  multiple, but at `--round 10`, two stages of 14 would then be 10 and 10 on a route of 30. That
-  breaks rules 8 and 10, which the ticket doesn't lift, so we keep them and print 10 and 20 (see
-  "Other rules"). The cost is that a stage may get the multiple on the far side of its exact figure.
+None.
 
 ## Rules that must always hold
 1. Walking a track the other way swaps its climb and its descent exactly, and gives the same peaks
@@ -24,7 +21,8 @@
 10. Naming one more stop only splits one stage into two that add up to it. It changes no other
     stage's figures, and no total, peak or valley.
 11. With `--round N`, every climb and descent printed is a multiple of N, and is less than N from
-    the exact figure. Rules 1, 8, 9 and 10 hold for the rounded figures too.
+    the exact figure. Rules 1, 8, 9 and 10 hold for the rounded figures too. So rounded stages add
+    up to the rounded totals, even where a stage then isn't its own nearest multiple.
 12. `--round` changes nothing in the report but the climbs and descents, and `--round 1` nothing at
     all.
 
