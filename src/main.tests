@@ -26,6 +26,10 @@ fn refusal(exit_code: u8, message: Str) -> CommandResult {
   CommandResult { exit_code, stderr: "ascent: {message}\n" }
 }
 
+fn cut_off_warning(line_number: Int) -> Text {
+  "ascent: line {line_number}: warning: no line ending, so the log may be cut off\n"
+}
+
 test "reads a file or standard input" with scenarios {
   with_tool(() => {
     expected = CommandResult { stdout: hike_report }
@@ -92,6 +96,77 @@ test "a bad line gives an error and no figures" with scenarios {
       == refusal(1, "line 4: expected one whole number")
     expect run_command("-t 5", input: "99999999999999999999\n")
       == refusal(1, "line 1: the number doesn't fit in 64 bits")
+  })
+}
+
+test "a log that's cut off in a number gets its report and a warning" with scenarios {
+  with_tool(() => {
+    expect run_command("-t 5", input: "1400\n1650\n16") == CommandResult {
+      stdout: "climb 250\ndescent 1634\n"
+        + "valley 1400 at sample 1\npeak 1650 at sample 2\nvalley 16 at sample 3\n",
+      stderr: cut_off_warning(3),
+    }
+
+    write_file("live.txt", "1400\n\n1400\n14")
+    expect run_command("-t 5 live.txt") == CommandResult {
+      stdout: "climb 0\ndescent 1386\npeak 1400 at samples 1-2\nvalley 14 at sample 3\n",
+      stderr: cut_off_warning(4),
+    }
+  })
+}
+
+test "a log that's cut off in a name, or between CR and LF, gets the warning too" with scenarios {
+  with_tool(() => {
+    expect run_command("-t 5 --stages --round 10", input: "1400 @ Car park\n1654 @ Col de Ba")
+      == CommandResult {
+        stdout: "climb 250\ndescent 0\nvalley 1400 at sample 1\npeak 1654 at sample 2\n"
+          + "stage 1 samples 1-2 climb 250 descent 0 low 1400 high 1654: Car park -> Col de Ba\n",
+        stderr: cut_off_warning(2),
+      }
+
+    expect run_command("-t 5", input: "1400\r\n1650\r") == CommandResult {
+      stdout: "climb 250\ndescent 0\nvalley 1400 at sample 1\npeak 1650 at sample 2\n",
+      stderr: cut_off_warning(2),
+    }
+  })
+}
+
+test "a last line that's blank or refused gets no warning" with scenarios {
+  with_tool(() => {
+    expect run_command("-t 5", input: "1400\n1650\n1600\n \t") == CommandResult {
+      stdout: "climb 250\ndescent 50\n"
+        + "valley 1400 at sample 1\npeak 1650 at sample 2\nvalley 1600 at sample 3\n",
+    }
+
+    expect run_command("-t 5", input: "\u{feff}")
+      == CommandResult { stdout: "climb 0\ndescent 0\n" }
+    expect run_command("-t 5", input: "1400\n1650 @")
+      == refusal(1, "line 2: expected a name after the @")
+  })
+}
+
+test "a log whose last name would swallow the next log's first sample gets the warning"
+    with scenarios {
+  first = "1400\n1650 @ Hut"
+  joined_report = """
+    climb 300
+    descent 0
+    valley 1400 at sample 1
+    peak 1700 at sample 3
+    stage 1 samples 1-2 climb 250 descent 0 low 1400 high 1650: start -> Hut1900
+    stage 2 samples 2-3 climb 50 descent 0 low 1650 high 1700: Hut1900 -> end
+
+    """
+
+  with_tool(() => {
+    expect run_command("-t 5", input: first) == CommandResult {
+      stdout: "climb 250\ndescent 0\nvalley 1400 at sample 1\npeak 1650 at sample 2\n",
+      stderr: cut_off_warning(2),
+    }
+
+    // Once they're joined there's nothing to see, since Hut1900 is a fair name.
+    expect run_command("-t 5 --stages", input: first + "1900\n1700\n")
+      == CommandResult { stdout: joined_report }
   })
 }
 
