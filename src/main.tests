@@ -52,7 +52,7 @@ test "the way back has the totals swapped and the same turns" with scenarios {
 
   with_tool(() => {
     expect run_command("-t 5", input: hike.lines().reversed().join("\n"))
-      == CommandResult { stdout: way_back }
+      == CommandResult { stdout: way_back, stderr: cut_off_warning(11) }
   })
 }
 
@@ -78,7 +78,7 @@ test "totals past 64 bits are printed in full" with scenarios {
 
   with_tool(() => {
     expect run_command("-t {each("1", high)}", input: [low, high, low, high].join("\n"))
-      == CommandResult { stdout: expected }
+      == CommandResult { stdout: expected, stderr: cut_off_warning(4) }
   })
 }
 
@@ -241,7 +241,8 @@ test "a level track has stages that climb nothing, however its names are laid ou
     """
 
   with_tool(() => {
-    expect run_command("-t 5 --stages", input: log) == CommandResult { stdout: expected }
+    expect run_command("-t 5 --stages", input: log)
+      == CommandResult { stdout: expected, stderr: cut_off_warning(5) }
   })
 }
 
@@ -444,6 +445,16 @@ test "a reader that goes away ends the tool with 141" with scenarios {
     process = start_command("-t 5 hike.txt")
     process.close_output()
     expect process.wait_for_exit(1m) == 141
+  })
+}
+
+test "a reader that goes away, as `head` does, doesn't lose the warning" with scenarios {
+  with_tool(() => {
+    write_file("cut.txt", "1400\n14")
+    process = start_command("-t 5 cut.txt")
+    process.close_output()
+    expect process.wait_for_exit(1m) == 141
+    expect process.stderr() == cut_off_warning(2)
   })
 }
 
@@ -655,7 +666,7 @@ type GoodLine = plain(Int) | padded(Int) | signed(u16) | named(Int) | empty | sp
 type Flaw = decimal(Int) | two_numbers(Int, Int) | lone_sign | late_mark | not_text | too_large(u16)
 type PieceSize = Int where 1 <= it <= 40
 
-// The ways to lay out and deliver a log, none of which should matter.
+// The ways to lay out and deliver a log, none of which should change its report.
 data Layout { has_mark: Bool, has_crlf: Bool, has_final_newline: Bool, piece_size: PieceSize }
 
 fn GoodLine.bytes(self) -> List<u8> {
@@ -688,7 +699,7 @@ fn Flaw.bytes(self) -> List<u8> {
   }
 }
 
-fn run_on_lines(lines: [List<u8>], layout: Layout) -> CommandResult {
+fn lay_out(lines: [List<u8>], layout: Layout) -> List<u8> {
   var input = if layout.has_mark { copy "\u{feff}".bytes } else { List<u8>() }
   for at, line in lines {
     input.extend(line)
@@ -697,7 +708,15 @@ fn run_on_lines(lines: [List<u8>], layout: Layout) -> CommandResult {
     }
   }
 
+  input
+}
+
+fn run_on_bytes(input: [u8], layout: Layout) -> CommandResult {
   run_on_pipe(Pipe { input, piece_size: layout.piece_size, is_broken: false })
+}
+
+fn run_on_lines(lines: [List<u8>], layout: Layout) -> CommandResult {
+  run_on_bytes(lay_out(lines, layout), layout)
 }
 
 test "a good log gives the report for its numbers, however it's laid out" (
@@ -705,8 +724,44 @@ test "a good log gives the report for its numbers, however it's laid out" (
   layout: Layout,
 ) {
   summary = ascent.measure(lines.filter_map(line => line.number()), 5)
-  expect run_on_lines(lines.map(line => line.bytes()), layout)
-    == CommandResult { stdout: report.text(summary) }
+  ends_in_sample = not layout.has_final_newline and lines.last()?.number() is not none
+  expect run_on_lines(lines.map(line => line.bytes()), layout) == CommandResult {
+    stdout: report.text(summary),
+    stderr: if ends_in_sample { cut_off_warning(lines.size) } else { "" },
+  }
+}
+
+type ShortLog = List<GoodLine> where it.size <= 6
+
+test "wherever a log is cut off, figures that come in silence are for whole readings" (
+  lines: ShortLog,
+  layout: Layout,
+) {
+  log = lay_out(lines.map(line => line.bytes()), layout)
+  for end in 0..=log.size {
+    outcome = run_on_bytes(log[..end], layout)
+    if outcome.stderr.is_empty() {
+      whole_lines = lines[..log[..end].count(byte => byte == '\n')]
+      expect outcome == success(whole_lines.filter_map(line => line.number()))
+    }
+  }
+}
+
+test "wherever a log is cut off, the lack of an LF adds only a warning, and only after a sample" (
+  lines: ShortLog,
+  layout: Layout,
+) {
+  log = lay_out(lines.map(line => line.bytes()), layout)
+  for end in 0..=log.size {
+    lines_left = log[..end].split('\n').list()
+    ends_in_sample = lines_left[lines_left.size - 1].any(byte => byte.is_digit())
+    var expected = run_on_bytes(concat([log[..end], "\n"]), layout)
+    if expected.exit_code == 0 {
+      expected.stderr = if ends_in_sample { cut_off_warning(lines_left.size) } else { "" }
+    }
+
+    expect run_on_bytes(log[..end], layout) == expected
+  }
 }
 
 test "the first bad line is reported wherever it is, with no figures" (

@@ -3,7 +3,6 @@
 # in different ways.
 set -eu
 
-printf '%s\n' 0 9 2 > log
 cat > expected <<END
 climb 9
 descent 7
@@ -11,23 +10,34 @@ valley 0 at sample 1
 peak 9 at sample 2
 valley 2 at sample 3
 END
-
-"$PROGRAM" -t 5 log > actual
-diff expected actual
-
-"$PROGRAM" -t 5 < log > actual
-diff expected actual
-
-cat log | "$PROGRAM" -t 5 > actual
-diff expected actual
-
 mkfifo pipe
-timeout 60 sh -c 'cat log > pipe' &
-"$PROGRAM" -t 5 pipe > actual
-wait
-diff expected actual
 
-# A heading that the shell has already read isn't read again.
-{ echo elevation; cat log; } > headed
-{ read -r heading; "$PROGRAM" -t 5; } < headed > actual
-diff expected actual
+check() {
+  "$PROGRAM" -t 5 "$@" > actual 2> errors
+  diff expected actual
+  diff expected_errors errors
+}
+
+check_each_kind() {
+  check log
+  check < log
+  check <> log
+  cat log | check
+
+  timeout 60 sh -c 'cat log > pipe' &
+  check pipe
+  wait
+
+  # A heading that the shell has already read isn't read again, or counted as a line.
+  { echo elevation; cat log; } > headed
+  { read -r heading; check; } < headed
+  { read -r heading; check; } <> headed
+}
+
+printf '0\n9\n2\n' > log
+: > expected_errors
+check_each_kind
+
+printf '0\n9\n2' > log
+echo "ascent: line 3: warning: no line ending, so the log may be cut off" > expected_errors
+check_each_kind
