@@ -25,6 +25,8 @@ None.
     up to the rounded totals, even where a stage then isn't its own nearest multiple.
 12. `--round` changes nothing in the report but the climbs and descents, and `--round 1` nothing at
     all.
+13. A report comes with a warning that the log may be cut off exactly when the log's last line holds
+    a sample and doesn't end in LF. The warning changes neither standard output nor the exit code.
 
 ## Other rules
 - With `--round N`, the route's climb and descent go to the nearest multiple of N, and a half goes
@@ -37,7 +39,9 @@ None.
 - Nothing is smoothed, so one high reading on a summit raises that summit. At a threshold of 5, the
   track 0 100 96 104 100 0 climbs 104.
 - A last line needs no line ending. So if a log was cut off in a number or a name, what's left of
-  it counts.
+  it counts. The warning comes before the report, so it's given even if the report can't be written.
+- Lines are numbered from where the run starts reading, so a heading that the shell has read isn't
+  counted.
 - An empty log gives totals of 0, and exits with 0.
 - The first and last samples are stops already, so naming one of them splits no stage.
 - Unless they're named, the first sample is `start` and the last is `end`, in a reversed log too.

@@ -23,6 +23,20 @@ It exits with 1 for a line with a bad number or name, with 2 for a wrong option 
 be read or changes meanwhile, and with 3 if the output can't be written. If the output's reader goes
 away, as after `| head`, it ends quietly with 141.
 
+**A log that's cut off** in a number gives false figures. Good logs can lack a last line ending too,
+so if the last line holds a sample and doesn't end in LF, you get the usual report and exit code 0,
+with a warning on standard error:
+
+    $ printf '1400\n1650\n16' | tmp/main -t 5
+    ascent: line 3: warning: no line ending, so the log may be cut off
+    climb 250
+    descent 1634
+    valley 1400 at sample 1
+    peak 1650 at sample 2
+    valley 16 at sample 3
+
+A log that's cut off between two samples looks whole, and gets no warning.
+
 ## Names and stages
 To name a stop, follow its sample with `@` and the name. `--stages` then adds a line for each stage
 after the usual report. Without that option, names are checked but change nothing.
@@ -138,6 +152,9 @@ rules under Counting and Stages are about the exact figures, before any rounding
 - A line is refused exactly when, apart from white space, it isn't empty, or one whole number that
   fits in 64 bits, or such a number with `@` and a good name. Any other line adds just its number,
   if it has one, to the end of the track, and gives its name, if it has one, to just that sample.
+- After each good line, the log is marked as perhaps cut off exactly when that line holds a sample
+  and doesn't end in LF. A log that's left with that mark is warned about once, before its report.
+  No other log is, and nor is a refused one.
 - If a line is refused, or a failed read or a changed file is noticed, nothing is printed on
   standard output, and the exit code isn't 0.
 
@@ -156,12 +173,14 @@ crash or a closed pipe. These jobs are only tested:
   of stages.
 - Opening the input, splitting it into lines, and building the track from all of them, whole and in
   order. That's tested on generated logs, with each kind of line ending and a bad line anywhere.
+- That the warning reaches standard error for just the right logs, from their bytes. That's tested
+  on generated logs that are cut off at each byte, and on real files and pipes.
 - Noticing that a read has failed. That's tested with standard input that breaks off at each byte, a
   disk that fails at each call, and a file that's cut short while it's being read.
 - Noticing that a file changed while it was being read. That's tested with generated logs that are
   overwritten, added to or emptied at each file operation. A change is missed if it keeps the file's
   size and time, or if the file is on standard input and is partly read already or open for writing.
-- The error messages, the line number in them, and which of 1 and 2 is the exit code.
+- The wording of the errors and the warning, their line numbers, and which of 1 and 2 is the exit code.
 - Noticing that the output was lost, as on a full disk or a closed pipe.
 
 The counting and the counted heights are also compared with slow models, and generated reports are

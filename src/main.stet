@@ -37,12 +37,14 @@ data Options {
 
 Options is cli.Cli { threshold as "-t --threshold", file as "FILE" }
 
+const byte_order_mark = "\u{feff}"
+
 fn read_track(file: cli.FileOrDash?) -> Track {
   // No failure is passed over, whether it's a bad line, a read that breaks off or a changed file.
   claim if succeeds {
     Track.add_line never failed
-      and io.Reader.each_line returned _
-      and io.Reader.each_line never failed
+      and last buffer_line returned 0
+      and io.Reader.fill never failed
       and io.File.fail_if_changed never failed
   }
 
@@ -54,10 +56,48 @@ fn read_track(file: cli.FileOrDash?) -> Track {
   input.fail_if_changed(() => read_lines(input.reader()))
 }
 
+// `each_line` won't do here, since it hides whether the last line had an ending.
 fn read_lines(take reader: io.Reader) -> Track {
+  claim if succeeds {
+    Track.add_line never failed and io.Reader.fill never failed and last buffer_line returned 0
+  }
+
+  _ = buffer_line(edit reader)
+  if reader.buffered().starts_with(byte_order_mark) { reader.skip(byte_order_mark.size) }
+
   var loaded = Track.new()
-  reader.each_line(line => loaded.add_line(line))
-  loaded
+  loop {
+    size = buffer_line(edit reader)
+    if size == 0 { return loaded }
+
+    loaded.add_line(reader.buffered()[..size])
+    reader.skip(size)
+  }
+}
+
+// Buffers the next line, and returns its size with any ending, or 0 at the end of the input.
+inline fn buffer_line(edit reader: io.Reader) -> Size {
+  // A line runs to its first LF, and lacks one only if asking for more input gave no more.
+  claim if succeeds {
+    match reader.buffered().find('\n') {
+      some(at) => result == at + 1
+      none => result == reader.buffered().size and io.Reader.fill(_, result + 1) returned result
+    }
+  }
+
+  var searched: Size = 0
+  while reader.fill(searched + 1) > searched {
+    invariant searched <= reader.buffered().size and not reader.buffered()[..searched].has('\n')
+
+    if reader.buffered()[searched..].find('\n') is some(at) { return searched + at + 1 }
+    searched = reader.buffered().size
+  }
+
+  searched
+}
+
+fn warn_cut_off(line_number: Int) {
+  Log.line("ascent: line {line_number}: warning: no line ending, so the log may be cut off")
 }
 
 fn main() -> u8 {
@@ -93,6 +133,17 @@ fn main() -> u8 {
             []
           })
 
+  // An unfinished log gets one warning, which names its last line, and no other log gets any.
+  claim before warn_cut_off(line_number) {
+    last read_track(_) returned log and log.unfinished_line == line_number
+  }
+
+  claim before Stdout.write(_) {
+    every read_track(_) returned log { log.unfinished_line is none or warn_cut_off called }
+  }
+
+  claim warn_cut_off.calls.size <= 1
+
   options = cli.read<Options>("ascent") catch e { return cli.report(e) }
   loaded = read_track(options.file) catch e {
     return match e {
@@ -100,6 +151,9 @@ fn main() -> u8 {
       io.Error(reason) => io.report(2, "ascent: {reason}")
     }
   }
+
+  // This comes before the report, since a reader such as `head` may end the run partway through it.
+  if loaded.unfinished_line is some(line_number) { warn_cut_off(line_number) }
 
   summary = rounding.totals(ascent.measure(loaded.samples, options.threshold), options.round)
   var output = report.text(summary)

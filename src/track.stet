@@ -17,12 +17,14 @@ pub data Stop { at: Size, name: Text }
 pub type Track {
   pub readonly samples: List<Int> = [],
   pub readonly named: List<Stop> = [],
+  pub readonly unfinished_line: Int? = none,  // the last line's number, if it may be cut off
   lines_read: Int = 0,
 }
   claim are_stops_on(@samples.size, @named)
 
 pub fn Track.new() -> Track { Track {} }
 
+// Takes a line with its ending, if it has one.
 pub fn Track.add_line(edit self, line: [u8]) {
   // A line is refused exactly when it's bad, and otherwise adds its number, if it has one.
   claim succeeds == is_good(line)
@@ -41,8 +43,18 @@ pub fn Track.add_line(edit self, line: [u8]) {
   claim @lines_read == old @lines_read + 1
   claim if fails BadLine { line_number, .. } { line_number == @lines_read }
 
+  // The log is unfinished exactly when this line, its last so far, holds a sample and has no LF.
+  claim if succeeds {
+    @unfinished_line
+      == if numbers_on(line).size > 0 and line.last() != '\n' { some(@lines_read) } else { none }
+  }
+
   @lines_read += 1
+  samples_before = @samples.size
   @add_sample(line) catch problem { fail BadLine { line_number: @lines_read, problem } }
+
+  is_unfinished = @samples.size > samples_before and not line.ends_with("\n")
+  @unfinished_line = if is_unfinished { @lines_read } else { none }
 }
 
 // Most lines are only a number, and looking for an `@` in each would slow them down.
