@@ -37,6 +37,22 @@ with a warning on standard error:
 
 A log that's cut off between two samples looks whole, and gets no warning.
 
+**Joining logs with `cat` alone can lose a sample.** If the first has no last line ending, its last
+line runs into the next log's first, as in `1650 @ Hut1900` or `16501900`. Both are good lines, so
+there's no warning. To join logs safely, put an `echo` between them:
+
+    $ printf '1400\n1650 @ Hut' > day1.txt
+    $ printf '1900\n1700\n' > day2.txt
+    $ { cat day1.txt; echo; cat day2.txt; } | tmp/main -t 5
+    climb 500
+    descent 200
+    valley 1400 at sample 1
+    peak 1900 at sample 3
+    valley 1700 at sample 4
+
+Only the last log can then get the warning, so run each of the others alone first. Only the first
+may have a byte-order mark.
+
 ## Names and stages
 To name a stop, follow its sample with `@` and the name. `--stages` then adds a line for each stage
 after the usual report. Without that option, names are checked but change nothing.

@@ -170,6 +170,17 @@ test "a log whose last name would swallow the next log's first sample gets the w
   })
 }
 
+test "logs that are joined with an LF between them, as README.md shows, keep every sample"
+    with scenarios {
+  first = "1400\n1650" + each("", " @ Hut") + each("", "\r", "\n", "\r\n")
+  with_tool(() => {
+    expect run_command("-t 5", input: "{first}\n1900\n1700\n") == CommandResult {
+      stdout: "climb 500\ndescent 200\n"
+        + "valley 1400 at sample 1\npeak 1900 at sample 3\nvalley 1700 at sample 4\n",
+    }
+  })
+}
+
 test "names don't change the report" with scenarios {
   with_tool(() => {
     expect run_command("-t 5", input: named_hike) == CommandResult { stdout: hike_report }
