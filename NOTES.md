@@ -13,7 +13,8 @@ None.
 5. The totals are exactly the rises and the falls between the peaks and valleys that are listed,
    until `--round` rounds them. Rules 2 to 4 are also about the counting, which comes first.
 6. A log with a line that can't be read gives an error, and never a figure.
-7. The figures for a file are for one whole version of it, and never for parts of two.
+7. A regular file that's named, or given by plain `< FILE`, gets no figures if its size or time is
+   different after the read than before it. README.md lists the changes that this misses.
 8. The stages' climbs add up exactly to the route's climb, and their descents to its descent,
    wherever the stops are. No climb or descent is negative.
 9. Reversing the log gives the same stages in the opposite order, each with its climb and descent
@@ -52,7 +53,4 @@ None.
 - Reading stops at the first bad line, so only that one is reported.
 - A number may have a plus sign, leading zeros, and spaces, tabs, form feeds or CRs around it. Lines
   end in LF or CR LF, and a byte-order mark at the start is ignored.
-- A read that fails partway gives an error and no figures. So does a file that's cut short,
-  overwritten or added to while it's read, whether it's named or given by `< FILE`.
-- Such a change is seen by the file's size and time, so one that keeps both is missed. So is any
-  change to a file on standard input that's partly read already, or is open for writing too.
+- A read that fails partway gives an error and no figures.

@@ -20,8 +20,18 @@ to 64 bits, and blank lines are skipped. Samples are numbered from 1. The thresh
 unit as the samples, and is at least 1, which counts every change.
 
 It exits with 1 for a line with a bad number or name, with 2 for a wrong option or input that can't
-be read or changes meanwhile, and with 3 if the output can't be written. If the output's reader goes
+be read or is seen to change, and with 3 if the output can't be written. If the output's reader goes
 away, as after `| head`, it ends quietly with 141.
+
+**Use a finished log.** A file that's named, or given by plain `< FILE`, is refused if its size or
+time changes while it's read. These changes aren't seen, and can give figures for parts of two
+versions, with exit code 0:
+- One that keeps the file's size and time, as a write through a memory map can.
+- One behind a pipe.
+- A rewrite that's paused for the whole run.
+- One to a file on standard input that's partly read already, as in
+  `{ read heading; tmp/main -t 5; } < log`, or is open for writing too, as in `tmp/main -t 5 <> log`.
+  Such a file is read like a pipe, from where the shell left off.
 
 **A log that's cut off** in a number gives false figures. Good logs can lack a last line ending too,
 so if the last line holds a sample and doesn't end in LF, you get the usual report and exit code 0,
@@ -194,8 +204,7 @@ crash or a closed pipe. These jobs are only tested:
 - Noticing that a read has failed. That's tested with standard input that breaks off at each byte, a
   disk that fails at each call, and a file that's cut short while it's being read.
 - Noticing that a file changed while it was being read. That's tested with generated logs that are
-  overwritten, added to or emptied at each file operation. A change is missed if it keeps the file's
-  size and time, or if the file is on standard input and is partly read already or open for writing.
+  overwritten, added to or emptied at each file operation.
 - The wording of the errors and the warning, their line numbers, and which of 1 and 2 is the exit code.
 - Noticing that the output was lost, as on a full disk or a closed pipe.
 

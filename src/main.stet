@@ -48,6 +48,8 @@ fn read_track(file: cli.FileOrDash?) -> Track {
       and io.File.fail_if_changed never failed
   }
 
+  // A file on standard input that's partly read, or open for writing too, only comes as a stream.
+  // Seeing it change would take access to /dev/stdin, which package.stet doesn't give.
   opened: io.File? = if file?.path() is some(path) { io.open(path) } else { io.open_stdin() }
   input = opened else return read_lines(io.stdin())
   if input.stat().kind is not :file { return read_lines(input.reader()) }
