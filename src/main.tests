@@ -1,6 +1,6 @@
 // These tests run the real main on a simulated machine.
 import sim
-import system { FakeEnv, FakeLog, FakeStdout }
+import system { FakeEnv, FakeLog, FakeStdin, FakeStdout }
 import server/scenarios { CommandResult, main_host, run_command, start_command, write_file }
 
 const hike = "102\n100\n104\n103\n130\n128\n130\n118\n119\n125\n122\n"
@@ -467,6 +467,24 @@ test "a reader that goes away, as `head` does, doesn't lose the warning" with sc
     expect process.wait_for_exit(1m) == 141
     expect process.stderr() == cut_off_warning(2)
   })
+}
+
+// Runs the command with a standard output that loses all that's written to it.
+fn run_with_lost_output(arguments: [Text], input: Str) -> CommandResult {
+  with Stdin = FakeStdin.new(input),
+      Env = FakeEnv { arguments },
+      Stdout, Console = FakeStdout { lost: true },
+      Log = FakeLog.new() {
+    exit_code = main()
+    CommandResult { exit_code, stderr: Log.lines.map(line => "{line}\n").join("") }
+  }
+}
+
+test "help that can't be written is an error, like a report that can't" {
+  expected =
+    refusal(3, "the output is incomplete: \"standard output\": the system reported an error")
+  expect run_with_lost_output(["-t", "5"], hike) == expected
+  expect run_with_lost_output([each("--help", "-h")], "") == expected
 }
 
 // Standard input that arrives in pieces. If it's broken, one read fails before it ends, so a

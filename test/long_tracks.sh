@@ -45,7 +45,10 @@ cmp expected actual
 
 # Output that can't be written is an error.
 if [ -w /dev/full ]; then
-  code=0
-  "$PROGRAM" -t 5 hill > /dev/full 2> errors || code=$?
-  test "$code" = 3
+  for arguments in "-t 5 hill" --help -h; do
+    code=0
+    "$PROGRAM" $arguments > /dev/full 2> errors || code=$?
+    test "$code" = 3
+    test "$(cat errors)" = 'ascent: the output is incomplete: "standard output": the disk is full'
+  done
 fi
