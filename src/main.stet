@@ -109,6 +109,11 @@ fn main() -> u8 {
   claim if read_track failed BadLine(_) { result == 1 }
   claim if read_track failed io.Error(_) { result == 2 }
 
+  // All output goes through a write that's checked, and losing any of it gives exit code 3.
+  claim never uses Stdout except [io.with_stdout, Console.line]
+  claim Console.line never called  // std/cli could print by this.
+  claim (result == 3) == (io.with_stdout failed)
+
   // Valid options lead to one reading of the log that they name.
   claim after cli.read<Options>(_, _, _, _, _) returned given { read_track(given.file) called }
   claim read_track.calls.size <= 1
