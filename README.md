@@ -187,7 +187,9 @@ rules under Counting and Stages are about the exact figures, before any rounding
 **Printing:**
 - Once a log has been read, the command prints exactly the report for those samples and the given
   options, and exits with 0. The one exception is a failed write, when it exits with 3.
-- The report has both totals in full, even past 64 bits, and then every peak and valley in order.
+- All of standard output, the help included, goes through a write that's checked. The exit code is 3
+  exactly when that write fails.
+ in full, even past 64 bits, and then every peak and valley in order.
   Names have no effect on that part. With `--stages`, and only then, a line for each stage follows.
   `wording` and `stage_wording` in src/report.stet have the exact text.
 

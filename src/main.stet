@@ -102,9 +102,21 @@ fn warn_cut_off(line_number: Int) {
   Log.line("ascent: line {line_number}: warning: no line ending, so the log may be cut off")
 }
 
+// Returns the exit code.
+fn print(output: Str) -> u8 {
+  io.with_stdout(add => add(output)) catch e {
+    return io.report(3, "ascent: the output is incomplete: {e}")
+  }
+
+  0
+}
+
 fn main() -> u8 {
-  // Nothing is printed until the whole log has been read, and a failure has its own exit code.
-  claim before Stdout.write(_) { read_track returned _ }
+  // Only help is printed before the whole log has been read, and a failure has its own exit code.
+  claim before Stdout.write(_) {
+    read_track returned _ or cli.read<Options> failed cli.Error { reason: :help, .. }
+  }
+
   claim if read_track failed { io.printed() == [] }
   claim if read_track failed BadLine(_) { result == 1 }
   claim if read_track failed io.Error(_) { result == 2 }
@@ -151,7 +163,11 @@ fn main() -> u8 {
 
   claim warn_cut_off.calls.size <= 1
 
-  options = cli.read<Options>("ascent") catch e { return cli.report(e) }
+  options = cli.read<Options>("ascent", prints_help: false) catch e {
+    if e.reason is :help { return print(e.help.map(line => "{line}\n").join("")) }
+    return cli.report(e)
+  }
+
   loaded = read_track(options.file) catch e {
     return match e {
       BadLine(bad) => io.report(1, "ascent: line {bad.line_number}: {bad.problem.message}")
@@ -170,9 +186,5 @@ fn main() -> u8 {
     output.add(report.stage_text(rounding.shares(exact, options.round)))
   }
 
-  io.with_stdout(add => add(output)) catch e {
-    return io.report(3, "ascent: the output is incomplete: {e}")
-  }
-
-  0
+  print(output)
 }

@@ -287,6 +287,14 @@ test "a log with fewer than two samples has no stages" with scenarios {
   })
 }
 
+test "-h and --help print the same help, and exit with 0" with scenarios {
+  with_tool(() => {
+    help = run_command("--help").stdout
+    expect help.ends_with("  -h, --help\n")
+    expect run_command(each("--help", "-h")) == CommandResult { stdout: help }
+  })
+}
+
 test "the example in the help is what the command prints" with scenarios {
   with_tool(() => {
     help = run_command("--help").stdout.lines().map(line => "{line}\n")
