@@ -189,7 +189,7 @@ rules under Counting and Stages are about the exact figures, before any rounding
   options, and exits with 0. The one exception is a failed write, when it exits with 3.
 - All of standard output, the help included, goes through a write that's checked. The exit code is 3
   exactly when that write fails.
- in full, even past 64 bits, and then every peak and valley in order.
+- The report has both totals in full, even past 64 bits, and then every peak and valley in order.
   Names have no effect on that part. With `--stages`, and only then, a line for each stage follows.
   `wording` and `stage_wording` in src/report.stet have the exact text.
 
@@ -207,7 +207,7 @@ crash or a closed pipe. These jobs are only tested:
   disk that fails at each call, and a file that's cut short while it's being read.
 - Noticing that a file changed while it was being read. That's tested with generated logs that are
   overwritten, added to or emptied at each file operation.
-- The wording of the errors and the warning, their line numbers, and which of 1 and 2 is the exit code.
+- The messages, the line number in them, and which of 1 and 2 is the exit code.
 - Noticing that the output was lost, as on a full disk or a closed pipe.
 
 The counting and the counted heights are also compared with slow models, and generated reports are
