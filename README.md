@@ -33,9 +33,9 @@ versions, with exit code 0:
   `{ read heading; tmp/main -t 5; } < log`, or is open for writing too, as in `tmp/main -t 5 <> log`.
   Such a file is read like a pipe, from where the shell left off.
 
-**A log that's cut off** in a number gives false figures. Good logs can lack a last line ending too,
-so if the last line holds a sample and doesn't end in LF, you get the usual report and exit code 0,
-with a warning on standard error:
+**A log that's cut off** in a number gives false figures, since what's left of a number or a name
+still counts. Good logs can lack a last line ending too, so if the last line holds a sample and
+doesn't end in LF, you get the usual report and exit code 0, with a warning on standard error:
 
     $ printf '1400\n1650\n16' | tmp/main -t 5
     ascent: line 3: warning: no line ending, so the log may be cut off
@@ -84,7 +84,7 @@ after the usual report. Without that option, names are checked but change nothin
 - A line is bad if it has `@` without one whole number before it, or if its name is empty, isn't
   valid UTF-8, or holds an ASCII control character, tabs included.
 - The stops are the first sample, the last, and every named one. Unless they're named, the first is
-  called `start` and the last `end`.
+  called `start` and the last `end`, in a reversed log too. Naming either of them splits no stage.
 - A stage runs from one stop to the next, and includes both. `low` and `high` are its lowest and
   highest readings, as logged. A log with fewer than two samples has no stages.
 
@@ -106,7 +106,8 @@ in the samples' unit, and is at least 1, which changes nothing.
   nearer multiple: both stages above climb 14. That can happen even where the nearer ones would add
   up, and a stage can be printed with more climb than one that really climbs more.
 - To be exact, the climb so far and the descent still to come are rounded at each stop, like the
-  totals, and a stage gets the differences between its two stops.
+  totals, and a stage gets the differences between its two stops. So every stage gets its nearest
+  multiple if those add up to the rounded figures at every stop.
 - Rounding comes after the counting. Peaks, valleys, `low` and `high` stay as logged, so a rounded
   total may be a little more or less than the sum between the peaks and valleys.
 
@@ -116,7 +117,12 @@ in the samples' unit, and is at least 1, which changes nothing.
 - **Both ends are treated alike.** Counting starts at the high or low point from which the track
   first moves a whole threshold, and stops at the one that its last such move reaches. Both are
   listed. The smaller swings outside them aren't counted, like 102 to 100 and 125 to 122 above.
+  That's so even on a circular walk: at a threshold of 5, the loop 50 54 0 100 46 50 has a climb of
+  100 and a descent of 108.
+- Nothing is smoothed, so one high reading on a summit raises that summit. At a threshold of 5, the
+  track 0 100 96 104 100 0 climbs 104.
 - A track that never moves a whole threshold, or is empty, has totals of 0 and no peaks or valleys.
+  That isn't an error.
 - A peak or valley that's flat, or is tied with only wobbles in between, is listed once, from its
   first sample to its last.
 
