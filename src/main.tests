@@ -18,6 +18,19 @@ const hike_report = """
 const named_hike =
   "102 @ Car park\n100\n104\n103 @ Stile\n130\n128 @ Col\n130\n118\n119\n125\n122 @ Hut\n"
 
+fn hike_stages(last_stop: Str) -> Text {
+  """
+    stage 1 samples 1-4 climb 3 descent 0 low 100 high 104: Car park -> Stile
+    stage 2 samples 4-6 climb 27 descent 0 low 103 high 130: Stile -> Col
+    stage 3 samples 6-11 climb 7 descent 12 low 118 high 130: Col -> {last_stop}
+
+    """
+}
+
+// The lowest and highest numbers that fit in 64 bits.
+const min_64 = "-9223372036854775808"
+const max_64 = "9223372036854775807"
+
 fn with_tool(scene: fn()) {
   scenarios.run(main, autostart: false, files: [("hike.txt", hike)], scene)
 }
@@ -64,20 +77,18 @@ test "an empty or level track has totals of zero" with scenarios {
 }
 
 test "totals past 64 bits are printed in full" with scenarios {
-  low = "-9223372036854775808"
-  high = "9223372036854775807"
   expected = """
     climb 36893488147419103230
     descent 18446744073709551615
-    valley {low} at sample 1
-    peak {high} at sample 2
-    valley {low} at sample 3
-    peak {high} at sample 4
+    valley {min_64} at sample 1
+    peak {max_64} at sample 2
+    valley {min_64} at sample 3
+    peak {max_64} at sample 4
 
     """
 
   with_tool(() => {
-    expect run_command("-t {each("1", high)}", input: [low, high, low, high].join("\n"))
+    expect run_command("-t {each("1", max_64)}", input: [min_64, max_64, min_64, max_64].join("\n"))
       == CommandResult { stdout: expected, stderr: cut_off_warning(4) }
   })
 }
@@ -188,17 +199,10 @@ test "names don't change the report" with scenarios {
 }
 
 test "the stages follow the usual report" with scenarios {
-  stage_lines = """
-    stage 1 samples 1-4 climb 3 descent 0 low 100 high 104: Car park -> Stile
-    stage 2 samples 4-6 climb 27 descent 0 low 103 high 130: Stile -> Col
-    stage 3 samples 6-11 climb 7 descent 12 low 118 high 130: Col -> Hut
-
-    """
-
   with_tool(() => {
     write_file("walk.txt", named_hike)
     expect run_command("-t 5 --stages walk.txt")
-      == CommandResult { stdout: hike_report + stage_lines }
+      == CommandResult { stdout: hike_report + hike_stages("Hut") }
   })
 }
 
@@ -258,20 +262,15 @@ test "a level track has stages that climb nothing, however its names are laid ou
 }
 
 test "a stage's figures past 64 bits are printed in full" with scenarios {
-  log = [
-    "-9223372036854775808\n",
-    "9223372036854775806 @ Ledge\n",
-    "9223372036854775807\n",
-    "-9223372036854775808\n",
-  ].join("")
+  log = "{min_64}\n9223372036854775806 @ Ledge\n{max_64}\n{min_64}\n"
   expected = """
     climb 18446744073709551615
     descent 18446744073709551615
-    valley -9223372036854775808 at sample 1
-    peak 9223372036854775807 at sample 3
-    valley -9223372036854775808 at sample 4
-    stage 1 samples 1-2 climb 18446744073709551614 descent 0 low -9223372036854775808 high 9223372036854775806: start -> Ledge
-    stage 2 samples 2-4 climb 1 descent 18446744073709551615 low -9223372036854775808 high 9223372036854775807: Ledge -> end
+    valley {min_64} at sample 1
+    peak {max_64} at sample 3
+    valley {min_64} at sample 4
+    stage 1 samples 1-2 climb 18446744073709551614 descent 0 low {min_64} high 9223372036854775806: start -> Ledge
+    stage 2 samples 2-4 climb 1 descent 18446744073709551615 low {min_64} high {max_64}: Ledge -> end
 
     """
 
@@ -387,33 +386,25 @@ test "rounded stages add up to the totals, and are the same on the way back" wit
 
 test "--round 1 gives the same report as no option" with scenarios {
   log = named_hike.replace(" @ Hut", "")
-  stage_lines = """
-    stage 1 samples 1-4 climb 3 descent 0 low 100 high 104: Car park -> Stile
-    stage 2 samples 4-6 climb 27 descent 0 low 103 high 130: Stile -> Col
-    stage 3 samples 6-11 climb 7 descent 12 low 118 high 130: Col -> end
-
-    """
-
   with_tool(() => {
     expect run_command(each("-t 5 --stages --round 1", "-t 5 --stages"), input: log)
-      == CommandResult { stdout: hike_report + stage_lines }
+      == CommandResult { stdout: hike_report + hike_stages("end") }
   })
 }
 
 test "rounded figures past 64 bits are printed in full" with scenarios {
-  low = "-9223372036854775808"
-  high = "9223372036854775807"
-  log = "{low}\n{high}\n0\n"
-  listed = "valley {low} at sample 1\npeak {high} at sample 2\nvalley 0 at sample 3\n"
+  log = "{min_64}\n{max_64}\n0\n"
+  listed = "valley {min_64} at sample 1\npeak {max_64} at sample 2\nvalley 0 at sample 3\n"
   with_tool(() => {
     expect run_command("-t 1 --round 10", input: log) == CommandResult {
       stdout: "climb 18446744073709551620\ndescent 9223372036854775810\n{listed}",
     }
 
     climb = "climb 18446744073709551614"
-    stage = "stage 1 samples 1-3 {climb} descent {high} low {low} high {high}: start -> end\n"
-    expect run_command("-t 1 --stages --round {high}", input: log)
-      == CommandResult { stdout: "{climb}\ndescent {high}\n{listed}{stage}" }
+    stage =
+      "stage 1 samples 1-3 {climb} descent {max_64} low {min_64} high {max_64}: start -> end\n"
+    expect run_command("-t 1 --stages --round {max_64}", input: log)
+      == CommandResult { stdout: "{climb}\ndescent {max_64}\n{listed}{stage}" }
   })
 }
 
