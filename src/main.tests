@@ -1,6 +1,6 @@
 // These tests run the real main on a simulated machine.
 import sim
-import system { FakeEnv, FakeLog, FakeStdin, FakeStdout }
+import system { FakeEnv, FakeLog, FakeStdout }
 import server/scenarios { CommandResult, main_host, run_command, start_command, write_file }
 
 const hike = "102\n100\n104\n103\n130\n128\n130\n118\n119\n125\n122\n"
@@ -468,15 +468,8 @@ test "a reader that goes away, as `head` does, doesn't lose the warning" with sc
   })
 }
 
-// Runs the command with a standard output that loses all that's written to it.
 fn run_with_lost_output(arguments: [Text], input: Str) -> CommandResult {
-  with Stdin = FakeStdin.new(input),
-      Env = FakeEnv { arguments },
-      Stdout, Console = FakeStdout { lost: true },
-      Log = FakeLog.new() {
-    exit_code = main()
-    CommandResult { exit_code, stderr: Log.lines.map(line => "{line}\n").join("") }
-  }
+  run_on_pipe(Pipe { input: input.bytes }, arguments, FakeStdout { lost: true })
 }
 
 test "help that can't be written is an error, like a report that can't" {
@@ -488,7 +481,7 @@ test "help that can't be written is an error, like a report that can't" {
 
 // Standard input that arrives in pieces. If it's broken, one read fails before it ends, so a
 // program that ignored the failure would take what it had for the whole log.
-shared type Pipe { input: List<u8>, piece_size: Size, is_broken: Bool }
+shared type Pipe { input: List<u8>, piece_size: Size = 4096, is_broken: Bool = false }
 
 Pipe is Stdin {
   fn read(edit self, max_bytes: Int) -> Stdin.read {
@@ -510,10 +503,15 @@ Pipe is Stdin {
   fn stat_file(self) -> Stdin.stat_file { :stream }
 }
 
-fn run_on_pipe(take pipe: Pipe) -> CommandResult {
+// Runs the command on fake standard streams, which can fail as the simulated machine's can't.
+fn run_on_pipe(
+  take pipe: Pipe,
+  arguments: [Text] = ["-t", "5"],
+  take output: FakeStdout = FakeStdout.new(),
+) -> CommandResult {
   with Stdin = take pipe,
-      Env = FakeEnv { arguments: ["-t", "5"] },
-      Stdout, Console = FakeStdout.new(),
+      Env = FakeEnv { arguments },
+      Stdout, Console = take output,
       Log = FakeLog.new() {
     exit_code = main()
     CommandResult {
@@ -526,7 +524,7 @@ fn run_on_pipe(take pipe: Pipe) -> CommandResult {
 
 test "standard input that breaks off at any byte gives an error and no figures" {
   for piece_size in [1, 7, 4096] {
-    expect run_on_pipe(Pipe { input: hike.bytes, piece_size, is_broken: false })
+    expect run_on_pipe(Pipe { input: hike.bytes, piece_size })
       == CommandResult { stdout: hike_report }
 
     for end in 0..=hike.size {
@@ -559,29 +557,44 @@ test "a disk that fails at any call gives an error and no figures" with scenario
   })
 }
 
+// Rewrites log.txt before each of the command's file operations in turn, in a new run each time.
+// Returns those runs' results, and then that of a last run, in which the file is left alone.
+fn results_of_rewriting(before: Str, after: Str, keeps_time: Bool = false) -> List<CommandResult> {
+  var results = List<CommandResult>()
+  loop {
+    write_file("log.txt", before)
+    (outcome, change) = sim.pause_at_file_operation(
+      results.size + 1,
+      1m,
+      () => run_command("-t 5 log.txt"),
+      _ => main_host().edit_disk(disk => {
+        if keeps_time {
+          disk.files["log.txt"] = after.bytes
+        } else {
+          disk.write_file("log.txt", after)
+        }
+      }),
+    )
+
+    results.push(outcome)
+    if change is none { return results }
+  }
+}
+
+const changed_message = "\"log.txt\": it has changed since it was read"
+
 test "a file that's cut short while it's being read gives an error and no figures" with scenarios {
   with_tool(() => {
-    var outcomes = List<CommandResult>()
-    for operation in 1..=10 {
-      write_file("long.txt", long_hike())
-      (outcome, _) = sim.pause_at_file_operation(
-        operation,
-        1m,
-        () => run_command("-t 5 long.txt"),
-        _ => main_host().edit_disk(disk => { disk.files["long.txt"] = "0\n50\n".bytes }),
-      )
-
-      outcomes.push(outcome)
-    }
+    var outcomes = results_of_rewriting(long_hike(), "0\n50\n", keeps_time: true)
 
     // It's cut before the run looks at it, just before the reads, between them, just after them,
     // and then once the run is done with it.
-    changed = refusal(2, "\"long.txt\": it has changed since it was read")
+    changed = refusal(2, changed_message)
     outcomes.dedup()
     expect outcomes == [
       CommandResult { stdout: "climb 50\ndescent 0\nvalley 0 at sample 1\npeak 50 at sample 2\n" },
       changed,
-      refusal(2, "\"long.txt\": it's busy"),
+      refusal(2, "\"log.txt\": it's busy"),
       changed,
       CommandResult { stdout: long_hike_report },
     ]
@@ -591,22 +604,11 @@ test "a file that's cut short while it's being read gives an error and no figure
 test "a flat log that's overwritten with another while it's being read has no climb"
     with scenarios {
   with_tool(() => {
-    write_file("flat.txt", "1000\n".repeat(2000))
-    (outcome, _) = sim.pause_at_file_operation(
-      each(1..=12),
-      1m,
-      () => run_command("-t 5 flat.txt"),
-      _ => overwrite("flat.txt", "2000\n".repeat(2000)),
-    )
-
-    expect outcome == CommandResult { stdout: "climb 0\ndescent 0\n" }
-      or outcome == refusal(2, "\"flat.txt\": it has changed since it was read")
+    for outcome in results_of_rewriting("1000\n".repeat(2000), "2000\n".repeat(2000)) {
+      expect outcome == CommandResult { stdout: "climb 0\ndescent 0\n" }
+        or outcome == refusal(2, changed_message)
+    }
   })
-}
-
-// Empties the file and writes it again, as `cp` or a shell's `>` does.
-fn overwrite(name: Str, contents: Str) {
-  main_host().edit_disk(disk => disk.write_file(name, contents))
 }
 
 // Standard input as `< log.txt` gives it.
@@ -642,24 +644,11 @@ fn success(samples: [Int]) -> CommandResult {
   CommandResult { stdout: report.text(ascent.measure(samples, 5)) }
 }
 
-// Changes the log before each of the command's file operations in turn, until it runs out of them.
 fn check_change_at_each_operation(before: [Int], after: [Int]) {
-  var operation = 0
-  loop {
-    operation += 1
-    write_file("log.txt", padded_log(before))
-    (outcome, change) = sim.pause_at_file_operation(
-      operation,
-      1m,
-      () => run_command("-t 5 log.txt"),
-      _ => overwrite("log.txt", padded_log(after)),
-    )
+  outcomes = results_of_rewriting(padded_log(before), padded_log(after))
+  expect outcomes.last() == success(before)
 
-    if change is none {
-      expect outcome == success(before)
-      return
-    }
-
+  for outcome in outcomes {
     expect outcome == success(before)
       or outcome == success(after)
       or (outcome.exit_code == 2 and outcome.stdout == "")
@@ -740,7 +729,7 @@ fn lay_out(lines: [List<u8>], layout: Layout) -> List<u8> {
 }
 
 fn run_on_bytes(input: [u8], layout: Layout) -> CommandResult {
-  run_on_pipe(Pipe { input, piece_size: layout.piece_size, is_broken: false })
+  run_on_pipe(Pipe { input, piece_size: layout.piece_size })
 }
 
 fn run_on_lines(lines: [List<u8>], layout: Layout) -> CommandResult {
