@@ -2,95 +2,18 @@
 import sim
 import system { FakeEnv, FakeLog, FakeStdout }
 import server/scenarios { CommandResult, main_host, run_command, start_command, write_file }
+import ./command_tests/example_logs { hike, hike_report, hike_stages, max_64, min_64, named_hike }
 
-const hike = "102\n100\n104\n103\n130\n128\n130\n118\n119\n125\n122\n"
-
-const hike_report = """
-  climb 37
-  descent 12
-  valley 100 at sample 2
-  peak 130 at samples 5-7
-  valley 118 at sample 8
-  peak 125 at sample 10
-
-  """
-
-const named_hike =
-  "102 @ Car park\n100\n104\n103 @ Stile\n130\n128 @ Col\n130\n118\n119\n125\n122 @ Hut\n"
-
-fn hike_stages(last_stop: Str) -> Text {
-  """
-    stage 1 samples 1-4 climb 3 descent 0 low 100 high 104: Car park -> Stile
-    stage 2 samples 4-6 climb 27 descent 0 low 103 high 130: Stile -> Col
-    stage 3 samples 6-11 climb 7 descent 12 low 118 high 130: Col -> {last_stop}
-
-    """
-}
-
-// The lowest and highest numbers that fit in 64 bits.
-const min_64 = "-9223372036854775808"
-const max_64 = "9223372036854775807"
-
-fn with_tool(scene: fn()) {
+pub fn with_tool(scene: fn()) {
   scenarios.run(main, autostart: false, files: [("hike.txt", hike)], scene)
 }
 
-fn refusal(exit_code: u8, message: Str) -> CommandResult {
+pub fn refusal(exit_code: u8, message: Str) -> CommandResult {
   CommandResult { exit_code, stderr: "ascent: {message}\n" }
 }
 
-fn cut_off_warning(line_number: Int) -> Text {
+pub fn cut_off_warning(line_number: Int) -> Text {
   "ascent: line {line_number}: warning: no line ending, so the log may be cut off\n"
-}
-
-test "reads a file or standard input" with scenarios {
-  with_tool(() => {
-    expected = CommandResult { stdout: hike_report }
-    expect run_command("--threshold 5 hike.txt") == expected
-    expect run_command("-t 5", input: hike) == expected
-    expect run_command("-t 5 -", input: hike) == expected
-  })
-}
-
-test "the way back has the totals swapped and the same turns" with scenarios {
-  way_back = """
-    climb 12
-    descent 37
-    peak 125 at sample 2
-    valley 118 at sample 4
-    peak 130 at samples 5-7
-    valley 100 at sample 10
-
-    """
-
-  with_tool(() => {
-    expect run_command("-t 5", input: hike.lines().reversed().join("\n"))
-      == CommandResult { stdout: way_back, stderr: cut_off_warning(11) }
-  })
-}
-
-test "an empty or level track has totals of zero" with scenarios {
-  with_tool(() => {
-    expect run_command("-t 5", input: each("", "\n", "7\n", "7\n11\n7\n"))
-      == CommandResult { stdout: "climb 0\ndescent 0\n" }
-  })
-}
-
-test "totals past 64 bits are printed in full" with scenarios {
-  expected = """
-    climb 36893488147419103230
-    descent 18446744073709551615
-    valley {min_64} at sample 1
-    peak {max_64} at sample 2
-    valley {min_64} at sample 3
-    peak {max_64} at sample 4
-
-    """
-
-  with_tool(() => {
-    expect run_command("-t {each("1", max_64)}", input: [min_64, max_64, min_64, max_64].join("\n"))
-      == CommandResult { stdout: expected, stderr: cut_off_warning(4) }
-  })
 }
 
 test "a byte-order mark, CR LF and blank lines aren't samples" with scenarios {
@@ -189,100 +112,6 @@ test "logs that are joined with an LF between them, as README.md shows, keep eve
       stdout: "climb 500\ndescent 200\n"
         + "valley 1400 at sample 1\npeak 1900 at sample 3\nvalley 1700 at sample 4\n",
     }
-  })
-}
-
-test "names don't change the report" with scenarios {
-  with_tool(() => {
-    expect run_command("-t 5", input: named_hike) == CommandResult { stdout: hike_report }
-  })
-}
-
-test "the stages follow the usual report" with scenarios {
-  with_tool(() => {
-    write_file("walk.txt", named_hike)
-    expect run_command("-t 5 --stages walk.txt")
-      == CommandResult { stdout: hike_report + hike_stages("Hut") }
-  })
-}
-
-test "the way back has the same stages, with climb and descent swapped" with scenarios {
-  log = named_hike.lines().reversed().join("\n") + "\n"
-  expected = """
-    climb 12
-    descent 37
-    peak 125 at sample 2
-    valley 118 at sample 4
-    peak 130 at samples 5-7
-    valley 100 at sample 10
-    stage 1 samples 1-6 climb 12 descent 7 low 118 high 130: Hut -> Col
-    stage 2 samples 6-8 climb 0 descent 27 low 103 high 130: Col -> Stile
-    stage 3 samples 8-11 climb 0 descent 3 low 100 high 104: Stile -> Car park
-
-    """
-
-  with_tool(() => {
-    expect run_command("-t 5 --stages", input: log) == CommandResult { stdout: expected }
-  })
-}
-
-test "stops among the wobbles of a slope below zero share out its climb" with scenarios {
-  log = "-20\n-12\n-20\n-18 @ Spring\n-5 @ Gate\n-10 @ Ford\n-7\n0\n-3\n"
-  expected = """
-    climb 20
-    descent 0
-    valley -20 at samples 1-3
-    peak 0 at sample 8
-    stage 1 samples 1-4 climb 2 descent 0 low -20 high -12: start -> Spring
-    stage 2 samples 4-5 climb 10 descent 0 low -18 high -5: Spring -> Gate
-    stage 3 samples 5-6 climb 0 descent 0 low -10 high -5: Gate -> Ford
-    stage 4 samples 6-9 climb 8 descent 0 low -10 high 0: Ford -> end
-
-    """
-
-  with_tool(() => {
-    expect run_command("--stages -t 10", input: log) == CommandResult { stdout: expected }
-  })
-}
-
-test "a level track has stages that climb nothing, however its names are laid out" with scenarios {
-  log = "50@Hütte\r\n\r\n53\r\n 51\t@  Café @ 2 km \r\n+50 @ Hütte"
-  expected = """
-    climb 0
-    descent 0
-    stage 1 samples 1-3 climb 0 descent 0 low 50 high 53: Hütte -> Café @ 2 km
-    stage 2 samples 3-4 climb 0 descent 0 low 50 high 51: Café @ 2 km -> Hütte
-
-    """
-
-  with_tool(() => {
-    expect run_command("-t 5 --stages", input: log)
-      == CommandResult { stdout: expected, stderr: cut_off_warning(5) }
-  })
-}
-
-test "a stage's figures past 64 bits are printed in full" with scenarios {
-  log = "{min_64}\n9223372036854775806 @ Ledge\n{max_64}\n{min_64}\n"
-  expected = """
-    climb 18446744073709551615
-    descent 18446744073709551615
-    valley {min_64} at sample 1
-    peak {max_64} at sample 3
-    valley {min_64} at sample 4
-    stage 1 samples 1-2 climb 18446744073709551614 descent 0 low {min_64} high 9223372036854775806: start -> Ledge
-    stage 2 samples 2-4 climb 1 descent 18446744073709551615 low {min_64} high {max_64}: Ledge -> end
-
-    """
-
-  with_tool(() => {
-    expect run_command("-t 1 --stages", input: log) == CommandResult { stdout: expected }
-  })
-}
-
-test "a log with fewer than two samples has no stages" with scenarios {
-  with_tool(() => {
-    expect run_command("-t 5 --stages", input: each("", "7\n", "\n7 @ Hut\n\n"))
-      == CommandResult { stdout: "climb 0\ndescent 0\n" }
   })
 }
 
