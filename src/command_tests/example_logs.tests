@@ -28,3 +28,9 @@ pub fn hike_stages(last_stop: Str) -> Text {
 pub const min_64 = "-9223372036854775808"
 
 pub const max_64 = "9223372036854775807"
+
+// A climb of 100 in a log that takes several reads.
+pub fn long_hike() -> Text { "0\n".repeat(10_000) + "100\n".repeat(10_000) }
+
+pub const long_hike_report =
+  "climb 100\ndescent 0\nvalley 0 at samples 1-10000\npeak 100 at samples 10001-20000\n"
