@@ -37,6 +37,14 @@ test "a log that's cut off in a name, or between CR and LF, gets the warning too
   })
 }
 
+test "a log that's cut off in its first line, after a byte-order mark, gets the warning"
+    with scenarios {
+  with_tool(() => {
+    expect run_command("-t 5 --stages", input: "\u{feff}1650 @ Hut")
+      == CommandResult { stdout: "climb 0\ndescent 0\n", stderr: cut_off_warning(1) }
+  })
+}
+
 test "a last line that's blank or refused gets no warning" with scenarios {
   with_tool(() => {
     expect run_command("-t 5", input: "1400\n1650\n1600\n \t") == CommandResult {

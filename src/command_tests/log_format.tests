@@ -97,3 +97,11 @@ test "the first bad line is reported wherever it is, with no figures" (
 
   expect run_on_lines(lines, layout) == refusal(1, "line {before.size + 1}: {problem}")
 }
+
+test "if a line's number and its name are both bad, the message is about the number"
+    with scenarios {
+  with_tool(() => {
+    expect run_command("-t 5", input: "100\n9223372036854775808 @\nabc\n")
+      == refusal(1, "line 2: the number doesn't fit in 64 bits")
+  })
+}

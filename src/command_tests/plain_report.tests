@@ -58,3 +58,36 @@ test "names don't change the report" with scenarios {
     expect run_command("-t 5", input: named_hike) == CommandResult { stdout: hike_report }
   })
 }
+
+test "the small swings at the ends aren't counted, even on a circular walk" with scenarios {
+  expected = """
+    climb 100
+    descent 108
+    peak 54 at sample 2
+    valley 0 at sample 3
+    peak 100 at sample 4
+    valley 46 at sample 5
+
+    """
+
+  with_tool(() => {
+    expect run_command("-t 5", input: "50\n54\n0\n100\n46\n50\n")
+      == CommandResult { stdout: expected }
+  })
+}
+
+test "one bad reading counts as a real one" with scenarios {
+  expected = """
+    climb 1403
+    descent 1401
+    peak 1401 at sample 2
+    valley 0 at sample 3
+    peak 1403 at sample 5
+
+    """
+
+  with_tool(() => {
+    expect run_command("-t 5", input: "1400\n1401\n0\n1402\n1403\n")
+      == CommandResult { stdout: expected }
+  })
+}

@@ -90,3 +90,23 @@ test "rounded figures past 64 bits are printed in full" with scenarios {
       == CommandResult { stdout: "{climb}\ndescent {max_64}\n{listed}{stage}" }
   })
 }
+
+test "on a walk out and back, each stage comes down by its rounded climb" with scenarios {
+  expected = """
+    climb 30
+    descent 30
+    valley 0 at sample 1
+    peak 28 at sample 3
+    valley 0 at sample 5
+    stage 1 samples 1-2 climb 10 descent 0 low 0 high 14: start -> Gate
+    stage 2 samples 2-3 climb 20 descent 0 low 14 high 28: Gate -> Top
+    stage 3 samples 3-4 climb 0 descent 20 low 14 high 28: Top -> Gate
+    stage 4 samples 4-5 climb 0 descent 10 low 0 high 14: Gate -> end
+
+    """
+
+  with_tool(() => {
+    expect run_command("-t 5 --stages --round 10", input: "0\n14 @ Gate\n28 @ Top\n14 @ Gate\n0\n")
+      == CommandResult { stdout: expected }
+  })
+}

@@ -90,3 +90,13 @@ test "a log with fewer than two samples has no stages" with scenarios {
       == CommandResult { stdout: "climb 0\ndescent 0\n" }
   })
 }
+
+test "a name is printed as it's written, even with -> or : in it, or as a no-break space"
+    with scenarios {
+  with_tool(() => {
+    expect run_command("-t 5 --stages", input: "10 @ A -> B: C\n0 @ \u{a0}\n") == CommandResult {
+      stdout: "climb 0\ndescent 10\npeak 10 at sample 1\nvalley 0 at sample 2\n"
+        + "stage 1 samples 1-2 climb 0 descent 10 low 0 high 10: A -> B: C -> \u{a0}\n",
+    }
+  })
+}

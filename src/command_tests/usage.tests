@@ -62,3 +62,27 @@ test "if --round is given twice, the last one is used" with scenarios {
       == CommandResult { stdout: expected }
   })
 }
+
+test "if the threshold is given twice, the last one is used" with scenarios {
+  log = "\u{feff}000\r\n\u{c}+10 \r\n5\n20\n16\n21\n"
+  expected = """
+    climb 26
+    descent 5
+    valley 0 at sample 1
+    peak 10 at sample 2
+    valley 5 at sample 3
+    peak 21 at sample 6
+
+    """
+
+  with_tool(() => {
+    expect run_command("-t 0 --threshold 5 -", input: log) == CommandResult { stdout: expected }
+  })
+}
+
+test "standard input doesn't stand in for a missing file" with scenarios {
+  with_tool(() => {
+    expect run_command("-t 5 absent.txt", input: "100\n130\n")
+      == refusal(2, "\"absent.txt\": no such file or folder")
+  })
+}
