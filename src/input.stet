@@ -26,12 +26,7 @@ pub fn read_track(file: cli.FileOrDash?) -> Track {
 
 // `each_line` won't do here, since it hides whether the last line had an ending.
 fn read_lines(take reader: io.Reader) -> Track {
-  claim if succeeds {
-    Track.add_line never failed and io.Reader.fill never failed and last buffer_line returned 0
-  }
-
-  _ = buffer_line(edit reader)
-  if reader.buffered().starts_with(byte_order_mark) { reader.skip(byte_order_mark.size) }
+  skip_byte_order_mark(edit reader)
 
   var loaded = Track.new()
   loop {
@@ -43,7 +38,15 @@ fn read_lines(take reader: io.Reader) -> Track {
   }
 }
 
+fn skip_byte_order_mark(edit reader: io.Reader) {
+  // A pipe may give the mark in pieces, so wait for the whole first line before looking for it.
+  // The line stays in the buffer, and is measured again once the mark is gone.
+  _ = buffer_line(edit reader)
+  if reader.buffered().starts_with(byte_order_mark) { reader.skip(byte_order_mark.size) }
+}
+
 // Buffers the next line, and returns its size with any ending, or 0 at the end of the input.
+// It's `inline` only for speed, since the compiler would otherwise make a call for every line.
 inline fn buffer_line(edit reader: io.Reader) -> Size {
   // A line runs to its first LF, and lacks one only if asking for more input gave no more.
   claim if succeeds {
