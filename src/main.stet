@@ -8,73 +8,28 @@ import ./report
 import ./rounding
 import ./shares
 import ./stages
-import ./track { BadLine }
-
-fn warn_cut_off(line_number: Int) {
-  Log.line("ascent: line {line_number}: warning: no line ending, so the log may be cut off")
-}
-
-// Returns the exit code.
-fn print(output: Str) -> u8 {
-  io.with_stdout(add => add(output)) catch e {
-    return io.report(3, "ascent: the output is incomplete: {e}")
-  }
-
-  0
-}
+import ./track { BadLine, Track }
 
 fn main() -> u8 {
-  // Only help is printed before the whole log has been read, and a failure has its own exit code.
-  claim before Stdout.write(_) {
-    read_track returned _ or cli.read<Options> failed cli.Error { reason: :help, .. }
-  }
+  // Valid options lead to one reading of the log that they name.
+  claim after cli.read<Options>(_, _, _, _, _) returned given { read_track(given.file) called }
+  claim read_track.calls.size <= 1
 
+  // A log that's refused gets no figures, and an exit code that says why.
   claim if read_track failed { io.printed() == [] }
   claim if read_track failed BadLine(_) { result == 1 }
   claim if read_track failed io.Error(_) { result == 2 }
 
-  // All output goes through a write that's checked, and losing any of it gives exit code 3.
-  claim never uses Stdout except [io.with_stdout, Console.line]
-  claim Console.line never called  // std/cli could print by this.
+  // Exit code 3 means that output was lost. Short of that, a log that was read gives 0.
   claim (result == 3) == (io.with_stdout failed)
+  claim if read_track returned _ and io.with_stdout never failed { result == 0 }
 
-  // Valid options lead to one reading of the log that they name.
-  claim after cli.read<Options>(_, _, _, _, _) returned given { read_track(given.file) called }
+  // Exit code 0 means that the report was printed, unless the run reads no log, as with --help.
+  claim if result == 0 { printed_just_the_report() or read_track never called }
 
-  claim read_track.calls.size <= 1
-
-  // A log that was read gets its report, for the options that were given, and nothing else. Only
-  // a failure to write it can get in the way.
-  claim if read_track returned _ {
-    result == if io.with_stdout failed { 3 } else { 0 }
-  }
-
-  claim not read_track returned _
-    or result == 3
-    or (last read_track(_) returned log
-      and last cli.read<Options>(_, _, _, _, _) returned given
-      and last ascent.measure(_, _) returned measured
-      and measured == ascent.measure(log.samples, given.threshold)
-      and io.printed()
-        == report.wording(rounding.totals(measured, given.round))
-          + if given.stages {
-            report.stage_wording(
-              rounding.shares(stages.split(log.samples, log.named, measured.turns), given.round)
-            )
-          } else {
-            []
-          })
-
-  // An unfinished log gets one warning, which names its last line, and no other log gets any.
-  claim before warn_cut_off(line_number) {
-    last read_track(_) returned log and log.unfinished_line == line_number
-  }
-
-  claim before Stdout.write(_) {
-    every read_track(_) returned log { log.unfinished_line is none or warn_cut_off called }
-  }
-
+  // These complete the rules that stand beside `warn_cut_off` and `print`, below.
   claim warn_cut_off.calls.size <= 1
+  claim Console.line never called  // std/cli could print by this.
 
   options = cli.read<Options>("ascent", prints_help: false) catch e {
     if e.reason is :help { return print(e.help.map(line => "{line}\n").join("")) }
@@ -91,13 +46,64 @@ fn main() -> u8 {
   // This comes before the report, since a reader such as `head` may end the run partway through it.
   if loaded.unfinished_line is some(line_number) { warn_cut_off(line_number) }
 
-  summary = rounding.totals(ascent.measure(loaded.samples, options.threshold), options.round)
+  print(report_on(loaded, options))
+}
+
+fn report_on(log: Track, options: Options) -> Text {
+  spec route = ascent.measure(log.samples, options.threshold)
+  spec usual = report.wording(rounding.totals(route, options.round))
+  claim if not options.stages { result.bytes == usual }
+  claim if options.stages {
+    rounded = rounding.shares(stages.split(log.samples, log.named, route.turns), options.round)
+    result.bytes == usual + report.stage_wording(rounded)
+  }
+
+  summary = rounding.totals(ascent.measure(log.samples, options.threshold), options.round)
   var output = report.text(summary)
   if options.stages {
-    proof shares.stages_add_up(loaded.samples, loaded.named, options.threshold)
-    exact = stages.split(loaded.samples, loaded.named, summary.turns)
+    proof shares.stages_add_up(log.samples, log.named, options.threshold)
+    exact = stages.split(log.samples, log.named, summary.turns)
     output.add(report.stage_text(rounding.shares(exact, options.round)))
   }
 
-  print(output)
+  output
+}
+
+// Standard output has the report for the log that was read and the options that were given.
+spec fn printed_just_the_report() -> Bool {
+  last read_track(_) returned log
+    and last cli.read<Options>(_, _, _, _, _) returned given
+    and last report_on(log, given) returned output
+    and io.printed() == output.bytes
+}
+
+// Only a log that may be cut off is warned about, by the number of its last line.
+claim before warn_cut_off(line_number) {
+  last read_track(_) returned log and log.unfinished_line == line_number
+}
+
+// Such a log always has its warning before any of its report.
+claim before Stdout.write(_) {
+  every read_track(_) returned log { log.unfinished_line is none or warn_cut_off called }
+}
+
+fn warn_cut_off(line_number: Int) {
+  Log.line("ascent: line {line_number}: warning: no line ending, so the log may be cut off")
+}
+
+// All output goes through a write that's checked. `main` rules out `Console.line`.
+claim never uses Stdout except [io.with_stdout, Console.line]
+
+// Only help is printed before the whole log has been read.
+claim before Stdout.write(_) {
+  read_track returned _ or cli.read<Options> failed cli.Error { reason: :help, .. }
+}
+
+// Returns the exit code.
+fn print(output: Str) -> u8 {
+  io.with_stdout(add => add(output)) catch e {
+    return io.report(3, "ascent: the output is incomplete: {e}")
+  }
+
+  0
 }
