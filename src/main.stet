@@ -6,7 +6,7 @@ import ./command_line { Options }
 import ./input { read_track }
 import ./report
 import ./rounding
-import ./shares
+import ./stage_rules
 import ./stages
 import ./track { BadLine, Track }
 
@@ -61,7 +61,7 @@ fn report_on(log: Track, options: Options) -> Text {
   summary = rounding.totals(ascent.measure(log.samples, options.threshold), options.round)
   var output = report.text(summary)
   if options.stages {
-    proof shares.stages_add_up(log.samples, log.named, options.threshold)
+    proof stage_rules.stages_add_up(log.samples, log.named, options.threshold)
     exact = stages.split(log.samples, log.named, summary.turns)
     output.add(report.stage_text(rounding.shares(exact, options.round)))
   }

@@ -1,7 +1,7 @@
 // Proves that the rounded figures are close to the exact ones, and keep the rules for stages.
 import ./ascent { measure }
 import ./rounding { Step, are_shares_of, can_round, climb_before, descent_from, nearest }
-import ./shares
+import ./stage_rules
 import ./stage_symmetry { is_walked_back }
 import ./stages { Stage, is_stop, split }
 import ./track { Stop, are_stops_on }
@@ -33,7 +33,7 @@ pub proof fn only_figures_change_and_by_less_than_a_step(
 
   claim if step == 1 { shown == route and rounded == exact }
 
-  shares.stages_add_up(samples, named, threshold)
+  stage_rules.stages_add_up(samples, named, threshold)
 }
 
 spec fn is_close(shown: Int, exact: Int, step: Step) -> Bool {
@@ -60,7 +60,7 @@ pub proof fn rounded_stages_add_up(
   claim rounded.sum(stage => stage.climb) == route.climb
   claim rounded.sum(stage => stage.descent) == route.descent
 
-  shares.stages_add_up(samples, named, threshold)
+  stage_rules.stages_add_up(samples, named, threshold)
   shares_join(exact, step, rounded, exact.size)
 }
 
@@ -103,8 +103,8 @@ pub proof fn the_way_back_is_rounded_alike(
     is_walked_back(samples.size, named, out[out.size - 1 - at], stage)
   }
 
-  shares.stages_add_up(samples, named, threshold)
-  shares.stages_add_up(samples.reversed(), named_back, threshold)
+  stage_rules.stages_add_up(samples, named, threshold)
+  stage_rules.stages_add_up(samples.reversed(), named_back, threshold)
   ascent.the_way_back_is_a_mirror_image(samples, threshold)
   stage_symmetry.the_way_back_has_the_same_stages(samples, named, named_back, threshold)
   rounding_keeps_a_mirror_image(samples.size, named, exact, exact_back, step, out, back)
@@ -165,9 +165,9 @@ pub proof fn one_more_stop_splits_one_rounded_stage(
   at = if is_stop(named, 0) { index - 1 } else { index }
   claim is_split(before, at, after)
 
-  shares.stages_add_up(samples, named.without(index), threshold)
-  shares.stages_add_up(samples, named, threshold)
-  shares.one_more_stop_splits_one_stage(samples, named, threshold, index)
+  stage_rules.stages_add_up(samples, named.without(index), threshold)
+  stage_rules.stages_add_up(samples, named, threshold)
+  stage_rules.one_more_stop_splits_one_stage(samples, named, threshold, index)
   rounding_keeps_a_split(exact_before, exact_after, at, step, before, after)
 }
 

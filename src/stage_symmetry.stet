@@ -6,7 +6,7 @@ import ./stages { Stage, are_stages_of, falls, is_stop, rises, split, stops_of }
 import ./symmetry { are_mirrors }
 import ./track { Stop, are_stops_on }
 import ./turns { Threshold, Turn }
-import ./shares
+import ./stage_rules
 
 // `named_back` has the names that the reversed log has.
 pub proof fn the_way_back_has_the_same_stages(
@@ -99,7 +99,7 @@ proof fn rises_become_falls(counted: [Int], first: Int, last: Int) {
 
   if first < last {
     rises_become_falls(counted, first + 1, last)
-    shares.stretches_join(counted, first, first + 1, last)
+    stage_rules.stretches_join(counted, first, first + 1, last)
   }
 }
 
