@@ -44,7 +44,7 @@ fn main() -> u8 {
   }
 
   // This comes before the report, since a reader such as `head` may end the run partway through it.
-  if loaded.unfinished_line is some(line_number) { warn_cut_off(line_number) }
+  if loaded.cut_off_line is some(line_number) { warn_cut_off(line_number) }
 
   print(report_on(loaded, options))
 }
@@ -79,12 +79,12 @@ spec fn printed_just_the_report() -> Bool {
 
 // Only a log that may be cut off is warned about, by the number of its last line.
 claim before warn_cut_off(line_number) {
-  last read_track(_) returned log and log.unfinished_line == line_number
+  last read_track(_) returned log and log.cut_off_line == line_number
 }
 
 // Such a log always has its warning before any of its report.
 claim before Stdout.write(_) {
-  every read_track(_) returned log { log.unfinished_line is none or warn_cut_off called }
+  every read_track(_) returned log { log.cut_off_line is none or warn_cut_off called }
 }
 
 fn warn_cut_off(line_number: Int) {

@@ -17,7 +17,7 @@ pub data Stop { at: Size, name: Text }
 pub type Track {
   pub readonly samples: List<Int> = [],
   pub readonly named: List<Stop> = [],
-  pub readonly unfinished_line: Int? = none,  // the last line's number, if it may be cut off
+  pub readonly cut_off_line: Int? = none,  // the last line's number, if it may be cut off
   lines_read: Int = 0,
 }
   claim are_stops_on(@samples.size, @named)
@@ -43,9 +43,9 @@ pub fn Track.add_line(edit self, line: [u8]) {
   claim @lines_read == old @lines_read + 1
   claim if fails BadLine { line_number, .. } { line_number == @lines_read }
 
-  // The log is unfinished exactly when this line, its last so far, holds a sample and has no LF.
+  // The log may be cut off exactly when this line, its last so far, holds a sample and has no LF.
   claim if succeeds {
-    @unfinished_line
+    @cut_off_line
       == if numbers_on(line).size > 0 and line.last() != '\n' { some(@lines_read) } else { none }
   }
 
@@ -53,8 +53,8 @@ pub fn Track.add_line(edit self, line: [u8]) {
   samples_before = @samples.size
   @add_sample(line) catch problem { fail BadLine { line_number: @lines_read, problem } }
 
-  is_unfinished = @samples.size > samples_before and not line.ends_with("\n")
-  @unfinished_line = if is_unfinished { @lines_read } else { none }
+  may_be_cut_off = @samples.size > samples_before and not line.ends_with("\n")
+  @cut_off_line = if may_be_cut_off { @lines_read } else { none }
 }
 
 // Most lines are only a number, and looking for an `@` in each would slow them down.
