@@ -1,10 +1,10 @@
-fn read_track(lines: [Str]) -> Track {
+fn track_of(lines: [Str]) -> Track {
   var track = Track.new()
   for line in lines { track.add_line(line) }
   track
 }
 
-fn read_lines(lines: [Str]) -> List<Int> { read_track(lines).samples }
+fn samples_of(lines: [Str]) -> List<Int> { track_of(lines).samples }
 
 // Returns the line's sample, or none if it's blank.
 fn parse_line(line: [u8]) -> Int? {
@@ -14,7 +14,7 @@ fn parse_line(line: [u8]) -> Int? {
 }
 
 test "signs, padding and blank lines are accepted" {
-  expect read_lines(["12", "", "  -3\t", " ", "+4", "007"]) == [12, -3, 4, 7]
+  expect samples_of(["12", "", "  -3\t", " ", "+4", "007"]) == [12, -3, 4, 7]
 }
 
 test "any elevations read back as they were written" (elevations: List<Int>) {
@@ -26,13 +26,13 @@ test "any elevations read back as they were written" (elevations: List<Int>) {
 test "anything but one whole number is refused, and blank lines count toward its line number" {
   line =
     each("1.5", "12m", "1 200", "1,200", "1e3", "0x10", "-", "--1", "1_000", "1\r2", "elevation")
-  expect read_lines(["1", "", line]) fails BadLine { line_number: 3, problem: :not_a_number }
+  expect samples_of(["1", "", line]) fails BadLine { line_number: 3, problem: :not_a_number }
 }
 
 test "bytes that aren't text are refused" { expect parse_line(['1', 0xff]) fails :not_a_number }
 
 test "a number is refused only once it's past 64 bits" {
-  expect read_lines(["9223372036854775807", "-9223372036854775808"])
+  expect samples_of(["9223372036854775807", "-9223372036854775808"])
     == [Int.max_value(), Int.min_value()]
   expect parse_line(each("9223372036854775808", "-9223372036854775809")) fails :too_large
 }
@@ -65,7 +65,7 @@ test "a stray byte is refused wherever it is, unless it's white space around the
 }
 
 test "a name is all that follows the first @, without white space at its ends" {
-  track = read_track(["1@Hütte", "", "2", " 3\t@\t Café @  2 km \r", "+4 @ Hütte", "5 @@"])
+  track = track_of(["1@Hütte", "", "2", " 3\t@\t Café @  2 km \r", "+4 @ Hütte", "5 @@"])
   expect track.samples == [1, 2, 3, 4, 5]
   expect track.named.map(stop => "{stop.at} {stop.name}")
     == ["0 Hütte", "2 Café @  2 km", "3 Hütte", "4 @"]
@@ -98,5 +98,5 @@ test "a control character at a name's end is refused, unless it's white space" {
 
 test "white space and control characters outside ASCII stay in a name" {
   name = each("\u{a0}", "a\u{85}b", "Col\u{3000}")
-  expect read_track(["1 @ {name}"]).named == [Stop { at: 0, name }]
+  expect track_of(["1 @ {name}"]).named == [Stop { at: 0, name }]
 }
