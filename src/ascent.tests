@@ -1,3 +1,5 @@
+import ./test_tracks { short_tracks }
+
 // Few values, so that generated tracks are full of ties and near misses.
 type SmallElevation = Int where -6 <= it <= 6
 type SmallThreshold = Int where 1 <= it <= 8
@@ -54,11 +56,8 @@ fn check_track(samples: [Int], threshold: Threshold) {
 }
 
 test "every short track matches the model, both ways" {
-  for length in 0..=6 {
-    for digits in 0..5.pow(length) {
-      samples = List.filled_by(length, at => digits / 5.pow(at) % 5)
-      for threshold in 1..=4 { check_track(samples, threshold) }
-    }
+  for samples in short_tracks([0, 1, 2, 3, 4]) {
+    for threshold in 1..=4 { check_track(samples, threshold) }
   }
 }
 

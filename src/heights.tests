@@ -1,5 +1,5 @@
-// Small steps, so that generated tracks are full of ties and wobbles.
-type SmallStep = Int where -9 <= it <= 9
+import ./test_tracks { SmallChange, short_tracks }
+
 type SmallThreshold = Int where 1 <= it <= 16
 
 fn heights_of(samples: [Int], threshold: turns.Threshold) -> List<Int> {
@@ -53,19 +53,18 @@ test "a mean near the lowest or the highest elevation doesn't overflow" {
 }
 
 test "every short track matches the model, both ways" {
-  for length in 0..=6 {
-    for digits in 0..5.pow(length) {
-      samples = List.filled_by(length, at => digits / 5.pow(at) % 5 - 2)
-      for threshold in 1..=4 { check_heights(samples, threshold) }
-    }
+  // Some are below zero, where rounding a mean down isn't the same as rounding it toward zero.
+  for samples in short_tracks([-2, -1, 0, 1, 2]) {
+    for threshold in 1..=4 { check_heights(samples, threshold) }
   }
 }
 
 test "long, wobbly slopes match the model, both ways" (
-  steps: List<SmallStep>,
+  changes: List<SmallChange>,
   threshold: SmallThreshold,
 ) {
-  check_heights(List.filled_by(steps.size, at => steps[..at].sum(step => Int(step))), threshold)
+  samples = List.filled_by(changes.size, at => changes[..at].sum(change => Int(change)))
+  check_heights(samples, threshold)
 }
 
 test "tracks of any elevations match the model, both ways" (

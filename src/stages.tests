@@ -1,7 +1,7 @@
 import ./ascent
+import ./test_tracks { SmallChange }
 import ./turns { Threshold }
 
-type SmallStep = Int where -9 <= it <= 9
 type SmallThreshold = Int where 1 <= it <= 16
 
 // Each sample's elevation, and its name if it has one.
@@ -94,12 +94,12 @@ test "a gentle stage under the threshold gets its share of a longer hill" {
 }
 
 test "wobbly routes keep the three rules, wherever the stops are" (
-  steps: List<(SmallStep, Bool)>,
+  changes: List<(SmallChange, Bool)>,
   threshold: SmallThreshold,
 ) {
   var log: Log = [], elevation = 0
-  for (step, is_named) in steps {
-    elevation += step
+  for (change, is_named) in changes {
+    elevation += change
     log.push((elevation, if is_named { "Stop {log.size}" } else { none }))
   }
 
