@@ -6,7 +6,8 @@ fn heights_of(samples: [Int], threshold: turns.Threshold) -> List<Int> {
   counted(samples, turns.find(samples, threshold))
 }
 
-// A slow model, which works out one sample's height from the ticket's words.
+// A slow model, which works out one sample's height from the words under "How it counts" in
+// README.md.
 fn model_height(samples: [Int], found: [Turn], at: Int) -> Int {
   if found.is_empty() { return 0 }
   before = found.last_where(turn => turn.first <= at) else return found[0].elevation

@@ -58,6 +58,7 @@ fn check_one_more_stop(log: Log, threshold: Threshold, at: Size) {
   expect totals(after[index..index + 2]) == totals([before[index]])
 }
 
+// The stages add up to the route, are the same on the way back, and one more stop splits only one.
 fn check_rules(log: Log, threshold: Threshold) {
   samples = log.map(line => line.0)
   stages = stages_of(log, threshold)
@@ -93,7 +94,7 @@ test "a gentle stage under the threshold gets its share of a longer hill" {
   expect stages.map(stage => (stage.climb, stage.descent)) == [(3, 0), (47, 0), (0, 0)]
 }
 
-test "wobbly routes keep the three rules, wherever the stops are" (
+test "a wobbly route's stages add up, reverse and split, wherever the stops are" (
   changes: List<(SmallChange, Bool)>,
   threshold: SmallThreshold,
 ) {
@@ -106,6 +107,6 @@ test "wobbly routes keep the three rules, wherever the stops are" (
   check_rules(log, threshold)
 }
 
-test "routes of any elevations keep the three rules" (log: Log, threshold: Threshold) {
+test "stages of any elevations add up, reverse and split" (log: Log, threshold: Threshold) {
   check_rules(log, threshold)
 }
