@@ -3,6 +3,26 @@
 set -eu
 size=1000000
 
+backward() { awk '{ line[NR] = $0 } END { for (i = NR; i > 0; i--) print line[i] }'; }
+
+# check_adding_up REPORT: its stages add up to its totals.
+check_adding_up() {
+  head -n 2 "$1" > expected
+  awk '/^stage/ { up += $6; down += $8 } END { print "climb " up; print "descent " down }' "$1" > actual
+  diff expected actual
+}
+
+# check_way_back LOG REPORT OPTION...: with the same options, the reversed log has the report's
+# stages in the opposite order, with climb and descent swapped, and the same lows, highs and names.
+check_way_back() {
+  log=$1 report=$2
+  shift 2
+  awk '/^stage/ { print $6, $8, $10, $12, $13, $15 }' "$report" > expected
+  backward < "$log" | timeout 30 "$PROGRAM" "$@" > back
+  awk '/^stage/ { print $8, $6, $10, $12, $15, $13 }' back | backward > actual
+  cmp expected actual
+}
+
 # One wobbly slope, on which every sample is named. It reads 0 3 2 5 4 7 6 ..., so its counted
 # heights are 0 2 2 4 4 6 6 ..., until the last sample, which is the peak.
 awk -v size=$size 'BEGIN { for (i = 0; i < size; i++) print i + 2 * (i % 2), "@ Post", i }' > slope
@@ -28,30 +48,15 @@ awk -v size=$size 'BEGIN {
 }' > walk
 timeout 30 "$PROGRAM" -t 20 --stages walk > forward
 test "$(grep -c '^stage' forward)" -gt 50000
+check_adding_up forward
+check_way_back walk forward -t 20 --stages
 
-# Its stages add up to its totals.
-head -n 2 forward > expected
-awk '/^stage/ { up += $6; down += $8 } END { print "climb " up; print "descent " down }' forward > actual
-diff expected actual
-
-# The way back has the same stages in the opposite order, with climb and descent swapped.
-backward() { awk '{ line[NR] = $0 } END { for (i = NR; i > 0; i--) print line[i] }'; }
-awk '/^stage/ { print $6, $8, $10, $12, $13, $15 }' forward > expected
-backward < walk | timeout 30 "$PROGRAM" -t 20 --stages > back
-awk '/^stage/ { print $8, $6, $10, $12, $15, $13 }' back | backward > actual
-cmp expected actual
-
-# Rounded stages add up to the rounded totals, and are the same on the way back.
+# The same walk, rounded. Its totals go to the nearest multiples of 10.
 timeout 30 "$PROGRAM" -t 20 --stages --round 10 walk > rounded
 awk 'NR <= 2 { print $1, int(($2 + 5) / 10) * 10 }' forward > expected
 head -n 2 rounded | diff expected -
-awk '/^stage/ { up += $6; down += $8 } END { print "climb " up; print "descent " down }' rounded > actual
-diff expected actual
-
-awk '/^stage/ { print $6, $8 }' rounded > expected
-backward < walk | timeout 30 "$PROGRAM" -t 20 --stages --round 10 > back
-awk '/^stage/ { print $8, $6 }' back | backward > actual
-cmp expected actual
+check_adding_up rounded
+check_way_back walk rounded -t 20 --stages --round 10
 
 # Word for word, the report is the exact one, but for multiples of 10 that are less than 10 away.
 paste forward rounded | awk -F '\t' '{

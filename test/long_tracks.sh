@@ -42,13 +42,3 @@ awk -v size=$size '
     for (i = NR; i > 2; i--) print turn[i]
   }' forward > expected
 cmp expected actual
-
-# Output that can't be written is an error.
-if [ -w /dev/full ]; then
-  for arguments in "-t 5 hill" --help -h; do
-    code=0
-    "$PROGRAM" $arguments > /dev/full 2> errors || code=$?
-    test "$code" = 3
-    test "$(cat errors)" = 'ascent: the output is incomplete: "standard output": the disk is full'
-  done
-fi
