@@ -1,8 +1,8 @@
 // Proves that the rounded figures are close to the exact ones, and keep the rules for stages.
 import ./ascent { measure }
 import ./rounding { Step, are_shares_of, can_round, climb_before, descent_from, nearest }
-import ./stage_rules
-import ./stage_symmetry { is_walked_back }
+import ./stage_rules { is_split }
+import ./stage_symmetry { are_names_reversed, is_walked_back }
 import ./stages { Stage, is_stop, split }
 import ./track { Stop, are_stops_on }
 import ./turns { Threshold }
@@ -77,7 +77,6 @@ proof fn shares_join(exact: [Stage], step: Step, rounded: [Stage], count: Int) {
   if count > 0 { shares_join(exact, step, rounded, count - 1) }
 }
 
-// `named_back` has the names that the reversed log has.
 pub proof fn the_way_back_is_rounded_alike(
   samples: [Int],
   named: [Stop],
@@ -85,11 +84,7 @@ pub proof fn the_way_back_is_rounded_alike(
   threshold: Threshold,
   step: Step,
 ) {
-  require are_stops_on(samples.size, named), named_back.size == named.size
-  require every at, stop in named_back {
-    stop.at == samples.size - 1 - named[named.size - 1 - at].at
-      and stop.name == named[named.size - 1 - at].name
-  }
+  require are_stops_on(samples.size, named), are_names_reversed(samples.size, named, named_back)
 
   route = rounding.totals(measure(samples, threshold), step)
   route_back = rounding.totals(measure(samples.reversed(), threshold), step)
@@ -163,54 +158,52 @@ pub proof fn one_more_stop_splits_one_rounded_stage(
   before = rounding.shares(exact_before, step)
   after = rounding.shares(exact_after, step)
   at = if is_stop(named, 0) { index - 1 } else { index }
-  claim is_split(before, at, after)
+  claim is_split(before, at, named[index], after)
 
   stage_rules.stages_add_up(samples, named.without(index), threshold)
   stage_rules.stages_add_up(samples, named, threshold)
   stage_rules.one_more_stop_splits_one_stage(samples, named, threshold, index)
-  rounding_keeps_a_split(exact_before, exact_after, at, step, before, after)
-}
-
-spec fn is_split(before: [Stage], at: Int, after: [Stage]) -> Bool {
-  0 <= at < before.size
-    and after.size == before.size + 1
-    and after[..at] == before[..at]
-    and after[at + 2..] == before[at + 1..]
-    and after[at].climb + after[at + 1].climb == before[at].climb
-    and after[at].descent + after[at + 1].descent == before[at].descent
+  rounding_keeps_a_split(exact_before, exact_after, at, named[index], step, before, after)
 }
 
 proof fn rounding_keeps_a_split(
   exact_before: [Stage],
   exact_after: [Stage],
   at: Int,
+  new_stop: Stop,
   step: Step,
   before: [Stage],
   after: [Stage],
 ) {
-  require is_split(exact_before, at, exact_after)
+  require is_split(exact_before, at, new_stop, exact_after)
   require are_shares_of(exact_before, step, before), are_shares_of(exact_after, step, after)
 
-  claim is_split(before, at, after)
+  claim is_split(before, at, new_stop, after)
 
   prove every index in 0..at { after[index] == before[index] } by {
-    old_stops_keep_their_totals(exact_before, at, exact_after, index)
-    old_stops_keep_their_totals(exact_before, at, exact_after, index + 1)
+    old_stops_keep_their_totals(exact_before, at, new_stop, exact_after, index)
+    old_stops_keep_their_totals(exact_before, at, new_stop, exact_after, index + 1)
   }
 
   prove every index in at + 1..before.size { after[index + 1] == before[index] } by {
-    old_stops_keep_their_totals(exact_before, at, exact_after, index)
-    old_stops_keep_their_totals(exact_before, at, exact_after, index + 1)
+    old_stops_keep_their_totals(exact_before, at, new_stop, exact_after, index)
+    old_stops_keep_their_totals(exact_before, at, new_stop, exact_after, index + 1)
   }
 
-  old_stops_keep_their_totals(exact_before, at, exact_after, at)
-  old_stops_keep_their_totals(exact_before, at, exact_after, at + 1)
+  old_stops_keep_their_totals(exact_before, at, new_stop, exact_after, at)
+  old_stops_keep_their_totals(exact_before, at, new_stop, exact_after, at + 1)
 }
 
-proof fn old_stops_keep_their_totals(before: [Stage], at: Int, after: [Stage], stop: Int) {
-  require is_split(before, at, after), 0 <= stop <= before.size
+proof fn old_stops_keep_their_totals(
+  before: [Stage],
+  at: Int,
+  new_stop: Stop,
+  after: [Stage],
+  index: Int,
+) {
+  require is_split(before, at, new_stop, after), 0 <= index <= before.size
 
-  moved = if stop <= at { stop } else { stop + 1 }
-  claim climb_before(after, moved) == climb_before(before, stop)
-  claim descent_from(after, moved) == descent_from(before, stop)
+  moved = if index <= at { index } else { index + 1 }
+  claim climb_before(after, moved) == climb_before(before, index)
+  claim descent_from(after, moved) == descent_from(before, index)
 }

@@ -39,17 +39,27 @@ pub proof fn one_more_stop_splits_one_stage(
   before = split(samples, named.without(index), found)
   after = split(samples, named, found)
   at = if is_stop(named, 0) { index - 1 } else { index }
-  claim 0 <= at < before.size and after.size == before.size + 1
-  claim after[..at] == before[..at] and after[at + 2..] == before[at + 1..]
-  claim after[at].from == before[at].from and after[at + 1].to == before[at].to
-  claim after[at].to == named[index] and after[at + 1].from == named[index]
-  claim after[at].climb + after[at + 1].climb == before[at].climb
-  claim after[at].descent + after[at + 1].descent == before[at].descent
+  claim is_split(before, at, named[index], after)
 
   last = samples.size - 1
   stops = stops_of(named, last)
   prove stops_of(named.without(index), last) == stops.without(at + 1)
   stretches_join(heights.counted(samples, found), stops[at].at, named[index].at, stops[at + 2].at)
+}
+
+// The stage `before[at]` has become two that meet at the new stop and add up to it, and the other
+// stages are as they were.
+pub spec fn is_split(before: [Stage], at: Int, new_stop: Stop, after: [Stage]) -> Bool {
+  0 <= at < before.size
+    and after.size == before.size + 1
+    and after[..at] == before[..at]
+    and after[at + 2..] == before[at + 1..]
+    and after[at].from == before[at].from
+    and after[at].to == new_stop
+    and after[at + 1].from == new_stop
+    and after[at + 1].to == before[at].to
+    and after[at].climb + after[at + 1].climb == before[at].climb
+    and after[at].descent + after[at + 1].descent == before[at].descent
 }
 
 // The first and last samples are stops already, so naming one changes nothing but its name.

@@ -2,24 +2,19 @@
 // are the same in the opposite order, and each rise between them becomes a fall.
 import ./ascent { measure }
 import ./heights { are_heights_of, are_in_order, is_counted_up_to }
+import ./stage_rules
 import ./stages { Stage, are_stages_of, falls, is_stop, rises, split, stops_of }
 import ./symmetry { are_mirrors }
 import ./track { Stop, are_stops_on }
 import ./turns { Threshold, Turn }
-import ./stage_rules
 
-// `named_back` has the names that the reversed log has.
 pub proof fn the_way_back_has_the_same_stages(
   samples: [Int],
   named: [Stop],
   named_back: [Stop],
   threshold: Threshold,
 ) {
-  require are_stops_on(samples.size, named), named_back.size == named.size
-  require every at, stop in named_back {
-    stop.at == samples.size - 1 - named[named.size - 1 - at].at
-      and stop.name == named[named.size - 1 - at].name
-  }
+  require are_stops_on(samples.size, named), are_names_reversed(samples.size, named, named_back)
 
   found = measure(samples, threshold).turns
   found_back = measure(samples.reversed(), threshold).turns
@@ -44,6 +39,14 @@ pub proof fn the_way_back_has_the_same_stages(
       out,
       back,
     )
+  }
+}
+
+// `named_back` has the names that a log of `size` samples has once it's reversed.
+pub spec fn are_names_reversed(size: Int, named: [Stop], named_back: [Stop]) -> Bool {
+  named_back.size == named.size and every at, stop in named_back {
+    stop.at == size - 1 - named[named.size - 1 - at].at
+      and stop.name == named[named.size - 1 - at].name
   }
 }
 
