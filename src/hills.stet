@@ -6,16 +6,6 @@ import ./hysteresis { are_turns_of, is_leg, is_on_track }
 import ./totals { climb_of }
 import ./turns { Threshold, Turn }
 
-// If the track never falls by the threshold, over any distance, it has no descent.
-pub proof fn wobbles_add_nothing(samples: [Int], threshold: Threshold) {
-  require every from in 0..samples.size {
-    every to in from..samples.size { samples[from] - samples[to] < threshold }
-  }
-
-  summary = measure(samples, threshold)
-  claim summary.descent == 0
-}
-
 // Any rise of at least the threshold is in the climb in full, whatever lies in or around it.
 pub proof fn no_hill_is_lost(samples: [Int], threshold: Threshold, foot: Size, top: Size) {
   require foot < top < samples.size, samples[top] - samples[foot] >= threshold
@@ -32,15 +22,18 @@ pub proof fn no_hill_is_lost(samples: [Int], threshold: Threshold, foot: Size, t
   }
 }
 
-// A track that only rises or stays flat counts for exactly its height, however small its steps are.
-pub proof fn a_steady_hill_counts_exactly(samples: [Int], threshold: Threshold) {
-  require samples.size > 0, samples[samples.size - 1] - samples[0] >= threshold
-  require every from in 0..samples.size {
-    every to in from..samples.size { samples[from] <= samples[to] }
+// No sample is a whole threshold below an earlier one, however far back.
+spec fn never_falls_by(samples: [Int], threshold: Int) -> Bool {
+  every from in 0..samples.size {
+    every to in from..samples.size { samples[from] - samples[to] < threshold }
   }
+}
+
+pub proof fn no_fall_means_no_descent(samples: [Int], threshold: Threshold) {
+  require never_falls_by(samples, threshold)
 
   summary = measure(samples, threshold)
-  claim summary.climb == samples[samples.size - 1] - samples[0]
+  claim summary.descent == 0
 }
 
 // A track that never falls by the threshold is one hill. It counts for exactly its height, however
@@ -53,9 +46,7 @@ pub proof fn a_wobbly_hill_counts_exactly(
 ) {
   require lowest < samples.size, highest < samples.size
   require every sample in samples { samples[lowest] <= sample <= samples[highest] }
-  require every from in 0..samples.size {
-    every to in from..samples.size { samples[from] - samples[to] < threshold }
-  }
+  require never_falls_by(samples, threshold)
 
   summary = measure(samples, threshold)
   height = samples[highest] - samples[lowest]
