@@ -24,7 +24,7 @@ pub proof fn reversal_mirrors_turns(
   out: [Turn],
   back: [Turn],
 ) {
-  require samples.size <= 1 << 56
+  require samples.size <= Size.largest()  // so that each mirrored position fits in a Turn
   require are_turns_of(samples, threshold, out)
   require are_turns_of(samples.reversed(), threshold, back)
 
@@ -35,10 +35,10 @@ pub proof fn reversal_mirrors_turns(
   turns_are_unique(samples.reversed(), threshold, images, back)
 }
 
-// A proof's lists can be longer than a Size, but a real track can't, so the early return only
-// gives this a value for every input.
+// A Turn's positions are Sizes. A proof's lists can be longer than the largest Size, but a real
+// track can't, so the early return only gives this a value for every input.
 spec fn mirror(size: Int, turn: Turn) -> Turn {
-  if not (turn.first <= turn.last < size <= 1 << 56) { return turn }
+  if not (turn.first <= turn.last < size <= Size.largest()) { return turn }
   Turn { ..turn, first: size - 1 - turn.last, last: size - 1 - turn.first }
 }
 

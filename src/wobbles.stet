@@ -70,7 +70,7 @@ proof fn climb_is_unchanged(
   start: Int,
   end: Int,
 ) {
-  require samples.size <= 1 << 48, is_slope(samples, threshold, start, end)
+  require is_slope(samples, threshold, start, end)
   require straight == samples[..start + 1] + samples[end..]
 
   claim measure(samples, threshold).climb == measure(straight, threshold).climb
