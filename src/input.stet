@@ -48,6 +48,8 @@ fn skip_byte_order_mark(edit reader: io.Reader) {
 // Buffers the next line, and returns its size with any ending, or 0 at the end of the input.
 // It's `inline` only for speed, since the compiler would otherwise make a call for every line.
 inline fn buffer_line(edit reader: io.Reader) -> Size {
+  claim if succeeds { io.Reader.fill never failed }
+
   // A line runs to its first LF, and lacks one only if asking for more input gave no more.
   claim if succeeds {
     match reader.buffered().find('\n') {
